@@ -34,3 +34,8 @@ pub fn ending() -> Step { Step { name: "Done", role: :ending, exits: none } }
 pub fn plan_of(steps: [Step]) -> Plan {
   Plan.of("Test", steps) else panic("the test's plan isn't valid")
 }
+
+// Whether a figure is there, and is right to nine digits.
+pub fn is_close(figure: F64?, expected: F64) -> Bool {
+  figure is some(actual) and (actual - expected).abs() <= 1e-9 * max(1.0, expected.abs())
+}

@@ -1,0 +1,73 @@
+// What a plan comes to in a week: each step's traffic, and each team's work.
+import ./plan { Plan, Team }
+import ./split { whole }
+import ./traffic { Traffic }
+import ./traps
+import ./walks { is_closed_loop, leads_to_ending }
+
+// A team's staffing estimate. `people` is how many it takes to work those hours.
+pub data Workload { answered: F64, hours: F64, people: F64 }
+
+// A step in a trap has no traffic, since its calls never stop coming. Only a team has a workload.
+pub data Outcome { traffic: Traffic? = none, workload: Workload? = none }
+
+// `callers` is how many people get caught in it each week.
+pub data Trap { steps: List<Size>, callers: F64 }
+
+pub data Forecast { outcomes: List<Outcome>, traps: List<Trap> }
+
+pub fn Forecast.of(plan: Plan) -> Forecast {
+  claim result.outcomes.size == plan.steps.size
+
+  // A loop with no way out is reported as a trap, and gets no staffing estimate.
+  claim every walk: List<Size> {
+    if is_closed_loop(plan, walk) {
+      result.traps.any(trap => trap.steps.has(walk[0]))
+        and result.outcomes[walk[0]].workload is none
+    }
+  }
+
+  // A team whose calls can end never goes without an estimate.
+  claim every walk: List<Size> {
+    if leads_to_ending(plan, walk) and plan.steps[walk[0]].role is :team(_) {
+      result.outcomes[walk[0]].workload is not none
+    }
+  }
+
+  loops = traps.find(plan)
+  outcomes = List.filled_by(plan.steps.size, at => if loops.any(steps => steps.has(at)) {
+    Outcome {}
+  } else {
+    outcome_at(plan, at)
+  })
+
+  // Everyone who's caught gets to each step of the trap, so any one of them gives the count.
+  Forecast {
+    outcomes,
+    traps: loops.map(steps => Trap { steps, callers: traffic.at_step(plan, steps[0]).callers }),
+  }
+}
+
+pub fn Forecast.calls_at(self, at: Size) -> F64? { @outcomes[at].traffic?.calls() }
+
+pub fn Forecast.hours_at(self, at: Size) -> F64? { @outcomes[at].workload?.hours }
+
+// Returns none if a team is in a trap, since a total that left it out would look too low.
+pub fn Forecast.total_hours(self, plan: Plan) -> F64? {
+  var total = 0.0
+  for at in plan.positions_of(:team) { total += try @hours_at(at) }
+
+  total
+}
+
+fn outcome_at(plan: Plan, at: Size) -> Outcome {
+  counted = traffic.at_step(plan, at)
+  :team(team) = plan.steps[at].role else return Outcome { traffic: counted }
+  kept = plan.links_from(at).sum(link => if link.route.is_overflow { 0 } else { link.share })
+  answered = counted.calls() * F64(kept) / F64(whole)
+  hours = answered * team.minutes / 60.0
+  Outcome {
+    traffic: counted,
+    workload: Workload { answered, hours, people: hours / plan.hours_per_person },
+  }
+}

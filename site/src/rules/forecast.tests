@@ -1,0 +1,62 @@
+import ./plan { Step, max_steps }
+import ./sketch { ending, is_close, line, menu, plan_of, team }
+import ./split { Route, Split }
+
+fn traffic_of(forecast: Forecast, at: Size) -> Traffic {
+  forecast.outcomes[at].traffic else panic("this step shouldn't be in a trap")
+}
+
+test "calls that go back to the start add work, but not callers" {
+  // A fifth come back each time, so 1,000 callers make 1,000 / 0.8 calls.
+  plan = plan_of([line(1000, 1), team("Billing", 6.0, [(80, 2), (20, 0)]), ending()])
+  forecast = Forecast.of(plan)
+  for at in [0, 1] {
+    expect is_close(traffic_of(forecast, at).callers, 1000.0)
+    expect is_close(traffic_of(forecast, at).repeats, 250.0)
+  }
+
+  expect is_close(forecast.hours_at(1), 125.0)
+  expect is_close(forecast.outcomes[1].workload?.people, 125.0 / 30.0)
+  expect is_close(forecast.calls_at(2), 1000.0)
+}
+
+test "an overflow is work for the next team only, and a transfer is work for both" {
+  plan = plan_of([
+    line(1000, 1),
+    team("Sales", 6.0, [(60, 3), (10, 2)], overflow: (30, 2)),
+    team("Billing", 12.0, [(100, 3)]),
+    ending(),
+  ])
+  forecast = Forecast.of(plan)
+  expect is_close(forecast.hours_at(1), 70.0) and is_close(forecast.hours_at(2), 80.0)
+  expect is_close(forecast.total_hours(plan), 150.0)
+}
+
+test "a trap's team has no estimate, and the team that feeds it still has one" {
+  plan = plan_of([
+    line(1000, 1),
+    menu([(25, 2), (75, 4)]),
+    team("Sales", 6.0, [(100, 3)]),
+    team("Billing", 6.0, [(100, 3)]),
+    ending(),
+  ])
+  forecast = Forecast.of(plan)
+  expect forecast.traps == [Trap { steps: [3], callers: 250.0 }]
+  expect forecast.outcomes[3] == Outcome {} and forecast.total_hours(plan) is none
+  expect is_close(forecast.hours_at(2), 25.0)
+}
+
+test "no caller is lost in the tightest loop that a plan can have" {
+  // Each menu lets one call in 1,000 through, and sends the rest back to the start.
+  var steps: List<Step> = [line(100_000_000, 1)]
+  for at in 1..max_steps - 1 {
+    exits = Split.of([(1, Route { to: at + 1 }), (999, Route { to: 0 })])
+    steps.push(Step { name: "Menu", role: :menu, exits })
+  }
+
+  forecast = Forecast.of(plan_of(steps + [ending()]))
+  expect forecast.traps.is_empty()
+  expect is_close(forecast.calls_at(max_steps - 1), 1e8)
+  expect is_close(traffic_of(forecast, 0).callers, 1e8)
+  expect is_close(forecast.calls_at(0), 1e8 * 1000.0.powi(max_steps - 2))
+}

@@ -1,0 +1,91 @@
+// Works out how likely a call is to reach one step, from each of the others.
+//
+// The steps are folded into one another one at a time, as in the method of Grassmann, Taksar and
+// Heyman. It never subtracts, so it stays accurate for a loop that leaks only one call in a
+// billion. That's why the chance of a miss is carried along, and isn't taken to be one minus that
+// of a hit.
+import ./plan { Plan, Step }
+import ./split { whole }
+
+// The chances that a call will and won't ever reach the goal.
+pub data Odds { hit: F64 = 0.0, miss: F64 = 0.0 }
+
+pub fn Odds.add(edit self, other: Odds, weight: F64) {
+  @hit += other.hit * weight
+  @miss += other.miss * weight
+}
+
+// Where one step's calls go. `next` has a chance for each step, and the rest are `settled`.
+pub type Row { next: List<F64>, settled: Odds }
+
+pub fn of_reaching(plan: Plan, goal: Size) -> List<Odds> { solve(rows_toward(plan, goal)) }
+
+// The same, except that a call which gets to one of the `rivals` first has missed.
+pub fn of_reaching_before(plan: Plan, goal: Size, rivals: [Size]) -> List<Odds> {
+  var rows = rows_toward(plan, goal)
+  for rival in rivals {
+    if rival != goal { rows[rival] = settled_row(rows.size, Odds { miss: 1.0 }) }
+  }
+
+  solve(rows)
+}
+
+// A call is followed only until it first reaches the goal, so it can't be counted there twice.
+pub fn rows_toward(plan: Plan, goal: Size) -> List<Row> {
+  count = plan.steps.size
+  List.filled_by(count, at => if at == goal {
+    settled_row(count, Odds { hit: 1.0 })
+  } else {
+    row_of(plan.steps[at], count)
+  })
+}
+
+fn settled_row(count: Size, settled: Odds) -> Row { Row { next: List.filled(count, 0.0), settled } }
+
+fn row_of(step: Step, count: Size) -> Row {
+  split = step.exits else return settled_row(count, Odds { miss: 1.0 })
+  var row = settled_row(count, Odds {})
+  for exit, route in split.routes { row.next[route.to] += F64(split.shares[exit]) / F64(whole) }
+
+  row
+}
+
+fn solve(take rows: List<Row>) -> List<Odds> {
+  // Afterward, each step's row leads only to the steps before it.
+  for last in reverse 0..rows.size {
+    rows[last].skip_own_loop()
+    folded = copy rows[last]
+    for earlier in 0..last { rows[earlier].fold_in(folded) }
+  }
+
+  var solved = List<Odds>()
+  for row in rows {
+    var odds = row.settled
+    for to, chance in row.next { odds.add(solved[to], chance) }
+    solved.push(odds)
+  }
+
+  solved
+}
+
+// The last column of this row is its own step. Calls that come straight back leave in the end, in
+// the same proportions as the others, unless there are no others and the step is in a trap.
+fn Row.skip_own_loop(edit self) {
+  @next.pop()
+  leaving = @next.sum() + @settled.hit + @settled.miss
+  if leaving == 0.0 {
+    @settled = Odds { miss: 1.0 }
+    return
+  }
+
+  for edit chance in @next { chance /= leaving }
+  @settled = Odds { hit: @settled.hit / leaving, miss: @settled.miss / leaving }
+}
+
+// Drops the last column, and sends its calls directly to wherever that step's row sends them.
+fn Row.fold_in(edit self, last: Row) {
+  weight = @next.pop() else panic("a row has a column for each step that's left")
+  if weight == 0.0 { return }
+  for to, chance in last.next { @next[to] += weight * chance }
+  @settled.add(last.settled, weight)
+}
