@@ -39,3 +39,19 @@ pub fn plan_of(steps: [Step]) -> Plan {
 pub fn is_close(figure: F64?, expected: F64) -> Bool {
   figure is some(actual) and (actual - expected).abs() <= 1e-9 * max(1.0, expected.abs())
 }
+
+// Where the exits of a menu and two teams lead, for a test to generate. With so few steps, loops
+// and traps come up often.
+pub type Target = Size where it < 6
+pub data Wiring { menu: [Target; 2], sales: [Target; 2], billing: [Target; 2], direct: Target }
+
+pub fn wired_plan(wiring: Wiring) -> Plan {
+  plan_of([
+    line(1000, 1),
+    menu([(55, wiring.menu[0]), (45, wiring.menu[1])]),
+    team("Sales", 6.0, [(60, wiring.sales[0])], overflow: (40, wiring.sales[1])),
+    ending(),
+    team("Billing", 9.0, [(52, wiring.billing[0]), (48, wiring.billing[1])]),
+    line(70, wiring.direct),
+  ])
+}
