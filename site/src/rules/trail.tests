@@ -1,0 +1,48 @@
+import ./sketch { ending, is_close, line, menu, plan_of, team }
+
+// A tenth of the menu's calls come back to it, so 900 callers make 1,000 calls there.
+fn looping_plan() -> Plan {
+  plan_of([
+    line(900, 1),
+    menu([(50, 2), (50, 3)]),
+    team("Sales", 6.0, [(50, 4), (30, 3), (20, 1)]),
+    team("Billing", 6.0, [(100, 4)]),
+    ending(),
+  ])
+}
+
+// From Billing back to Sales, and from there back to the menu.
+fn traced_back(plan: Plan) -> Trail {
+  var trail = Trail(3)
+  trail.follow(plan.links_from(2)[1], :incoming)
+  trail.follow(plan.links_from(1)[0], :incoming)
+  trail
+}
+
+test "a trail counts only the calls that take every leg of it" {
+  plan = looping_plan()
+  trail = traced_back(plan)
+  expect trail.stops == [1, 2, 3] and trail.center() == 1
+  counts = trail.calls(plan, Forecast.of(plan)) else []
+  expect is_close(counts[0], 1000.0) and is_close(counts[1], 500.0) and is_close(counts[2], 150.0)
+}
+
+test "retracing a leg keeps the trail, and turning off it drops what lay beyond" {
+  plan = looping_plan()
+  var trail = traced_back(plan)
+  trail.follow(plan.links_from(1)[0], :outgoing)
+  expect trail.stops == [1, 2, 3] and trail.center() == 2
+  trail.follow(plan.links_from(2)[2], :outgoing)
+  expect trail.stops == [1, 2, 1] and trail.focus == 2
+  trail.follow(plan.links_from(2)[2], :incoming)
+  expect trail.stops == [1, 2, 1] and trail.focus == 1
+}
+
+test "a trail starts over when its route has gone" {
+  var plan = looping_plan()
+  trail = traced_back(plan)
+  expect trail.fitted_to(plan) == trail
+  plan.remove_step(2, 3)
+  expect trail.fitted_to(plan) == Trail(1)
+  expect Trail(4).fitted_to(plan) == Trail(0)
+}
