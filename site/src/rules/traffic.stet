@@ -10,13 +10,16 @@ pub fn Traffic.calls(self) -> F64 { @callers + @repeats }
 // For a step that's in a trap, only `callers` means anything.
 pub fn at_step(plan: Plan, at: Size) -> Traffic {
   reaching = odds.of_reaching(plan, at)
-  callers = count_callers(new_callers(plan), reaching)
+  callers = count_callers(plan, reaching)
   Traffic { callers, repeats: callers * repeats_per_caller(plan, at, reaching) }
 }
 
-fn new_callers(plan: Plan) -> List<Int> { plan.steps.map(step => Int(step.new_callers())) }
+// How many of the plan's callers get to a goal, given the odds of reaching it from each step.
+pub fn count_callers(plan: Plan, reaching: [Odds]) -> F64 {
+  expected_hits(plan.steps.map(step => Int(step.new_callers())), reaching)
+}
 
-fn count_callers(dialed: [Int], reaching: [Odds]) -> F64 {
+fn expected_hits(dialed: [Int], reaching: [Odds]) -> F64 {
   var callers = 0.0
   for at, count in dialed { callers += F64(count) * reaching[at].hit }
 
