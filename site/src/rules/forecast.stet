@@ -8,6 +8,9 @@ import ./walks { is_closed_loop, leads_to_ending }
 // A team's staffing estimate. `people` is how many it takes to work those hours.
 pub data Workload { answered: F64, hours: F64, people: F64 }
 
+// The margin stops a rounding error from making a team that's exactly full look short of people.
+pub fn Workload.exceeds(self, staff: F64) -> Bool { @people > staff + 1e-6 }
+
 // A step in a trap has no traffic, since its calls never stop coming. Only a team has a workload.
 pub data Outcome { traffic: Traffic? = none, workload: Workload? = none }
 

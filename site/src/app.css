@@ -1,0 +1,41 @@
+.app {
+  display: grid;
+  grid-template: "top" "main" "editor" "roster" / minmax(0, 1fr);
+}
+
+header {
+  grid-area: top;
+  display: flex;
+  align-items: center;
+  gap: 0.6rem;
+  padding: 0.55rem 1rem;
+  border-bottom: 1px solid var(--border);
+}
+
+h1 { margin: 0; font-size: 1.15rem; line-height: 1.1 }
+
+main {
+  grid-area: main;
+  container-type: inline-size;
+  display: grid;
+  grid-template-columns: minmax(0, 1fr);
+  align-content: start;
+  gap: 1.1rem;
+  padding: 1.1rem clamp(1rem, 1.8vw, 2rem) 2rem;
+}
+
+.roster { grid-area: roster; padding: 1rem 0.6rem; background: var(--sidebar) }
+
+@media (width >= 50rem) {
+  .app { grid-template: "top top" auto "roster main" auto "roster editor" 1fr / 16rem minmax(0, 1fr) }
+  .roster { border-right: 1px solid var(--border) }
+}
+
+@media screen and (width >= 75rem) {
+  .app {
+    height: 100dvh;
+    grid-template: "top top top" auto "roster main editor" minmax(0, 1fr) / 16rem minmax(0, 1fr) 20rem;
+  }
+
+  main, .roster { position: relative; overflow-y: auto }
+}

@@ -1,0 +1,9 @@
+// Steps and questions that the page tests share. The figures that those tests expect of the
+// example plans were worked out separately, in exact fractions.
+import test_tabs { BrowserTab, css }
+
+pub fn center(tab: BrowserTab, name: Str) { tab.click(css("nav .name", text: name)) }
+
+pub fn centered(tab: BrowserTab) -> Text { tab.texts(css(".summary h2")).join("") }
+
+pub fn figures(tab: BrowserTab) -> List<Text> { tab.texts(css(".summary .figure")) }

@@ -1,0 +1,87 @@
+// The list of every step, with each team's workload. Picking one centers it.
+import ../rules/forecast { Workload }
+import ../rules/plan { Kind, Step, Team }
+import ../wording
+import ../workspace
+import ./kind_icon { KindIcon }
+
+pub view Roster(...nav) {
+  live total = workspace.forecast.total_hours(workspace.plan)
+
+  <nav aria-label="Steps" ...>
+    <section>
+      <header><h2 class="eyebrow">"Teams"</h2><span class="eyebrow">"Hours a week"</span></header>
+      for at, step in workspace.plan.steps key at {
+        if step.role is :team(team) { <TeamRow at={at} name={step.name} team={team}/> }
+      }
+      if workspace.plan.positions_of(:team).is_empty() {
+        <p class="muted">"There are no teams yet. Add one, and then give a menu a route to it."</p>
+      } else {
+        <p class="total">
+          "All teams"
+          <b>
+            if @total is some(hours) { {wording.hours(hours)} } else { "No estimate" }
+          </b>
+        </p>
+      }
+    </section>
+    for kind in [Kind.line, Kind.menu, Kind.ending] {
+      if workspace.plan.positions_of(kind).is_empty() { continue }
+      <section>
+        <header><h2 class="eyebrow">{kind.plural}</h2><span class="eyebrow">"Calls"</span></header>
+        for at, step in workspace.plan.steps key at {
+          if step.kind() == kind { <StepRow at={at} step={step}/> }
+        }
+      </section>
+    }
+  </nav>
+}
+
+view Pick(at: Size, children: view(), ...button) {
+  <button
+    class="plain pick"
+    aria-current={if at == workspace.center { "true" } else { "false" }}
+    on.click={workspace.center_on(at)}
+    ...
+  >
+    children()
+  </button>
+}
+
+view StepRow(at: Size, step: Step) {
+  <Pick at={at} class="step-row">
+    <KindIcon kind={step.kind()}/>
+    <span class="name clipped">{step.name}</span>
+    if workspace.forecast.calls_at(at) is some(calls) {
+      <span class="calls muted">{wording.count(calls)}</span>
+    } else {
+      <span class="calls badge danger">"Trap"</span>
+    }
+  </Pick>
+}
+
+view TeamRow(at: Size, name: Str, team: Team) {
+  <Pick at={at} class="team-row">
+    <span class="name clipped">{name}</span>
+    if workspace.forecast.outcomes[at].workload is some(workload) {
+      <b class="hours">{wording.hours(workload.hours)}</b>
+      <Load workload={workload} staff={team.staff}/>
+    } else {
+      <span class="hours badge danger">"Trap"</span>
+      <small class="need">"No estimate"</small>
+    }
+  </Pick>
+}
+
+// The bar is the people that a team needs, and the notch is the people that it has.
+view Load(workload: Workload, staff: F64) {
+  live full_width = max(max(workload.people, staff * 1.5), 0.1)
+
+  <span class="gauge" class.short={workload.exceeds(staff)}>
+    <span class="fill" style.width="{workload.people / @full_width * 100.0}%"></span>
+    <span class="notch" style.left="{staff / @full_width * 100.0}%"></span>
+  </span>
+  <small class="need" class.short={workload.exceeds(staff)}>
+    "Needs {wording.tenths(workload.people)}, has {wording.entered(staff)}"
+  </small>
+}

@@ -1,0 +1,63 @@
+// The centered step's name and main figures.
+import ../rules/forecast { Workload }
+import ../rules/plan { Team }
+import ../rules/traffic { Traffic }
+import ../wording
+import ../workspace
+
+pub view Summary(at: Size) {
+  live step = workspace.plan.steps[at]
+  live outcome = workspace.forecast.outcomes[at]
+
+  <section class="summary">
+    <header>
+      <h2>{@step.name}</h2>
+      <span class="badge">{@step.kind().label}</span>
+      if @step.role is :team(team)
+          and @outcome.workload is some(work)
+          and work.exceeds(team.staff) {
+        <span class="badge danger">"{wording.tenths(work.people - team.staff)} people short"</span>
+      }
+    </header>
+    if @outcome.traffic is some(traffic) {
+      <dl>
+        <TrafficFigures traffic={traffic}/>
+        if @step.role is :team(team) and @outcome.workload is some(work) {
+          <WorkFigures work={work} team={team}/>
+        }
+      </dl>
+    } else {
+      <p class="danger">
+        "This step is in a trap, so it has no count of calls and no staffing estimate."
+      </p>
+    }
+  </section>
+}
+
+view TrafficFigures(traffic: Traffic) {
+  live everyone = F64(workspace.plan.new_callers())
+
+  <Figure label="Callers a week" figure={wording.count(traffic.callers)}>
+    if @everyone > 0.0 {
+      "{wording.percent(traffic.callers / @everyone)} of all {wording.count(@everyone)}"
+    } else {
+      "Nobody dials in"
+    }
+  </Figure>
+  <Figure label="Repeat visits" figure={wording.count(traffic.repeats)}>
+    "{wording.count(traffic.calls())} calls in all"
+  </Figure>
+}
+
+view WorkFigures(work: Workload, team: Team) {
+  <Figure label="Hours of work" figure={wording.tenths(work.hours)}>
+    "{wording.count(work.answered)} answered × {wording.entered(team.minutes)} min"
+  </Figure>
+  <Figure label="People needed" figure={wording.tenths(work.people)}>
+    "At {wording.entered(workspace.plan.hours_per_person)} h a week each"
+  </Figure>
+}
+
+view Figure(label: Str, figure: Str, children: view()) {
+  <div><dt>{label}</dt><dd class="figure">{figure}</dd><dd class="note">children()</dd></div>
+}

@@ -1,0 +1,30 @@
+// How figures are written. None of these shows a figure as 0 unless it really is.
+
+// A loop that hardly leaks can give figures with hundreds of digits.
+const too_many = 1e12
+
+fn rounded(figure: F64, places: Int) -> Text {
+  if figure >= too_many { return "over a trillion" }
+  least = 10.0.powi(-places)
+  if 0.0 < figure < least / 2.0 { return "<{least.to_fixed(places)}" }
+  figure.round_to(places).to_fixed(places).with_commas()
+}
+
+pub fn count(calls: F64) -> Text { rounded(calls, 0) }
+
+pub fn tenths(figure: F64) -> Text { rounded(figure, 1) }
+
+pub fn hours(figure: F64) -> Text { "{tenths(figure)} h" }
+
+// For a figure that someone typed, which is shown as they typed it.
+pub fn entered(figure: F64) -> Text { without_point_zero(figure.without_exponent()) }
+
+pub fn percent(fraction: F64) -> Text { "{without_point_zero(tenths(fraction * 100.0))}%" }
+
+fn without_point_zero(text: Str) -> Text { text.strip_suffix(".0") else text }
+
+expect count(1234.5) == "1,235" and count(0.0) == "0" and count(0.2) == "<1" and count(0.5) == "1"
+expect count(1e200) == "over a trillion"
+expect hours(1999.96) == "2,000.0 h" and hours(0.01) == "<0.1 h"
+expect percent(0.125) == "12.5%" and percent(1.0) == "100%"
+expect entered(9.0) == "9" and entered(2.25) == "2.25"
