@@ -1,3 +1,5 @@
+import widgets/tooltips
+import ./views/explorer { Explorer, Legend }
 import ./views/roster { Roster }
 import ./views/summary { Summary }
 import ./workspace
@@ -11,6 +13,9 @@ view Page() {
     <Roster class="roster"/>
     <main>
       <Summary at={workspace.center}/>
+      <Explorer key={workspace.center} at={workspace.center}/>
+      <Legend/>
     </main>
+    <tooltips.Tooltips/>
   </div>
 }

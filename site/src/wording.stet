@@ -10,7 +10,12 @@ fn rounded(figure: F64, places: Int) -> Text {
   figure.round_to(places).to_fixed(places).with_commas()
 }
 
-pub fn count(calls: F64) -> Text { rounded(calls, 0) }
+pub fn count(figure: F64) -> Text { rounded(figure, 0) }
+
+pub fn calls(figure: F64?) -> Text {
+  counted = count(figure else return "endless calls")
+  if counted is "1" | "<1" { "{counted} call" } else { "{counted} calls" }
+}
 
 pub fn tenths(figure: F64) -> Text { rounded(figure, 1) }
 

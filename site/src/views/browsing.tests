@@ -7,3 +7,9 @@ pub fn center(tab: BrowserTab, name: Str) { tab.click(css("nav .name", text: nam
 pub fn centered(tab: BrowserTab) -> Text { tab.texts(css(".summary h2")).join("") }
 
 pub fn figures(tab: BrowserTab) -> List<Text> { tab.texts(css(".summary .figure")) }
+
+pub fn follow_in(tab: BrowserTab, name: Str) { tab.click(css(".side-incoming strong", text: name)) }
+
+pub fn follow_out(tab: BrowserTab, name: Str) {
+  tab.click(css(".side-outgoing strong", text: name))
+}

@@ -1,5 +1,5 @@
 header { display: flex; flex-wrap: wrap; align-items: center; gap: 0.3rem 0.6rem; margin-bottom: 0.7rem }
-h2 { margin: 0; font-size: 1.9rem; line-height: 1.1; overflow-wrap: anywhere }
+h2 { margin: 0; font: 700 2rem / 1.1 var(--font-heading); overflow-wrap: anywhere }
 
 dl { display: grid; grid-template-columns: repeat(2, auto); justify-content: start; gap: 0.7rem 4cqw; margin: 0 }
 dl > div { padding-left: 0.7rem; border-left: 2px solid var(--border) }

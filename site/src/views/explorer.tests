@@ -1,0 +1,39 @@
+import test_tabs { css, open_tab }
+import ./browsing { center, centered, follow_in, follow_out }
+
+with test_tabs
+
+test "a team's streams in and out each add up to its calls" {
+  tab = open_tab("/")
+  expect tab.texts(css(".hub small")) == ["3,112 calls"]
+  expect tab.texts(css(".side-incoming strong")) == [
+    "Tech support", "Main menu", "Moving home", "Cancellations", "Sales", "Engineers", "Complaints",
+  ]
+  expect tab.texts(css(".side-incoming b")) == ["947", "829", "446", "389", "344", "100", "57"]
+  expect tab.texts(css(".side-outgoing b")) == ["2,178", "249", "187", "311", "187"]
+}
+
+test "each stream is marked with why its calls take it" {
+  tab = open_tab("/")
+  center(tab, "Tech support")
+  expect tab.texts(css(".stream.passage-choice strong")) == ["Fault menu"]
+  expect tab.texts(css(".stream.passage-transfer strong")) == ["Billing", "Billing", "Engineers"]
+  expect tab.texts(css(".stream.passage-restart small")) == ["5% · Wrong team"]
+  expect tab.texts(css(".stream.passage-overflow strong")) == ["Hung up"]
+  expect tab.texts(css(".stream.passage-finish strong")) == ["Resolved"]
+}
+
+test "following a stream centers the step at its far end" {
+  tab = open_tab("/")
+  follow_in(tab, "Moving home")
+  expect centered(tab) == "Moving home" and tab.is_focused(css("#hub"))
+  follow_out(tab, "Resolved")
+  expect centered(tab) == "Resolved" and tab.is_visible("Calls end here.")
+}
+
+test "a line shows its new callers apart from those who dial again" {
+  tab = open_tab("/")
+  center(tab, "Main number")
+  expect tab.texts(css(".side-incoming strong")) == ["Billing", "New callers"]
+  expect tab.texts(css(".side-incoming b")) == ["311", "12,000"]
+}
