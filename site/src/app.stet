@@ -2,6 +2,7 @@ import widgets/tooltips
 import ./views/explorer { Explorer, Legend }
 import ./views/roster { Roster }
 import ./views/summary { Summary }
+import ./views/trail_bar { TrailBar }
 import ./workspace
 
 view Page() {
@@ -13,6 +14,7 @@ view Page() {
     <Roster class="roster"/>
     <main>
       <Summary at={workspace.center}/>
+      <TrailBar/>
       <Explorer key={workspace.center} at={workspace.center}/>
       <Legend/>
     </main>

@@ -14,4 +14,6 @@ pub fn center_on(step: Size) { @trail = Trail(step) }
 
 pub fn follow(link: Link, direction: Direction) { @trail.follow(link, direction) }
 
+pub fn move_to_stop(stop: Size) { @trail.move_to(stop) }
+
 pub fn name_of(step: Size) -> Text { @plan.steps[step].name }
