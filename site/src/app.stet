@@ -1,5 +1,6 @@
 import widgets/tooltips
 import ./views/explorer { Explorer, Legend }
+import ./views/origin_lists { OriginLists }
 import ./views/roster { Roster }
 import ./views/summary { Summary }
 import ./views/trail_bar { TrailBar }
@@ -17,6 +18,7 @@ view Page() {
       <TrailBar/>
       <Explorer key={workspace.center} at={workspace.center}/>
       <Legend/>
+      if workspace.origins is some(found) { <OriginLists team={workspace.center} found={found}/> }
     </main>
     <tooltips.Tooltips/>
   </div>

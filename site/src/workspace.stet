@@ -1,6 +1,7 @@
 // The plan that's open, and where the person is in it.
 import ./rules/examples
 import ./rules/forecast { Forecast }
+import ./rules/origins { Origins }
 import ./rules/plan { Link }
 import ./rules/trail { Direction, Trail }
 
@@ -9,6 +10,7 @@ pub var trail = Trail(5)
 
 pub live forecast = Forecast.of(@plan)
 pub live center = @trail.center()
+pub live origins = Origins.of(@plan, @forecast, @center)
 
 pub fn center_on(step: Size) { @trail = Trail(step) }
 

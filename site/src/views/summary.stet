@@ -4,6 +4,7 @@ import ../rules/plan { Team }
 import ../rules/traffic { Traffic }
 import ../wording
 import ../workspace
+import ./origin_lists { Headline }
 
 pub view Summary(at: Size) {
   live step = workspace.plan.steps[at]
@@ -19,6 +20,7 @@ pub view Summary(at: Size) {
         <span class="badge danger">"{wording.tenths(work.people - team.staff)} people short"</span>
       }
     </header>
+    if workspace.origins is some(found) { <Headline team={at} found={found}/> }
     if @outcome.traffic is some(traffic) {
       <dl>
         <TrafficFigures traffic={traffic}/>

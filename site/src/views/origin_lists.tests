@@ -1,0 +1,24 @@
+import test_tabs { css, open_tab }
+import ./browsing { center }
+
+with test_tabs
+
+test "most of Billing's work is traced to callers who chose another team" {
+  tab = open_tab("/")
+  expect tab.texts(css(".headline")) == [
+    "Of the 2,951 callers who get here, 794 chose this team. 73.1% of its work begins with another.",
+  ]
+  expect tab.texts(css(".by-team .name"))
+    == ["Tech support", "Billing", "Sales", "Cancellations", "Moving home"]
+  expect tab.texts(css(".by-team b")) == ["116.5 h", "93.8 h", "50.6 h", "45.3 h", "42.4 h"]
+  expect tab.texts(css(".by-line b")) == ["325.9 h", "22.7 h"]
+  expect tab.texts(css(".by-line small")) == ["93.5%", "6.5%"]
+}
+
+test "a team may have no callers of its own, and a menu has no work to trace" {
+  tab = open_tab("/")
+  center(tab, "Engineers")
+  expect tab.has_text(css(".headline"), "No caller chooses this team first.")
+  center(tab, "Main menu")
+  expect tab.count(css(".headline, .origins")) == 0
+}
