@@ -19,8 +19,13 @@
 .clipped { min-width: 0; overflow: hidden; text-overflow: ellipsis; white-space: nowrap }
 
 /* Each kind of stream has one color, wherever it's drawn. */
-.passage-choice { --stream: light-dark(#1596a3, #3cc4cf) }
-.passage-transfer { --stream: light-dark(#7257d6, #a891f5) }
+:root {
+  --choice: light-dark(#1596a3, #3cc4cf);
+  --transfer: light-dark(#7257d6, #a891f5);
+}
+
+.passage-choice { --stream: var(--choice) }
+.passage-transfer { --stream: var(--transfer) }
 .passage-overflow { --stream: light-dark(#dd8500, #f5ad42) }
 .passage-restart { --stream: light-dark(#d1458d, #f07cb6) }
 .passage-finish { --stream: light-dark(#81917a, #93a58b) }
