@@ -3,16 +3,7 @@
   grid-template: "top" "main" "editor" "roster" / minmax(0, 1fr);
 }
 
-header {
-  grid-area: top;
-  display: flex;
-  align-items: center;
-  gap: 0.6rem;
-  padding: 0.55rem 1rem;
-  border-bottom: 1px solid var(--border);
-}
-
-h1 { margin: 0; font-size: 1.15rem; line-height: 1.1 }
+.toolbar { grid-area: top }
 
 main {
   grid-area: main;
@@ -24,6 +15,7 @@ main {
   padding: 1.1rem clamp(1rem, 1.8vw, 2rem) 2rem;
 }
 
+.editor { grid-area: editor; padding: 1.1rem 1rem; border-block: 1px solid var(--border); background: var(--card) }
 .roster { grid-area: roster; padding: 1rem 0.6rem; background: var(--sidebar) }
 
 @media (width >= 50rem) {
@@ -37,5 +29,6 @@ main {
     grid-template: "top top top" auto "roster main editor" minmax(0, 1fr) / 16rem minmax(0, 1fr) 20rem;
   }
 
-  main, .roster { position: relative; overflow-y: auto }
+  main, .roster, .editor { position: relative; overflow-y: auto }
+  .editor { border-block: none; border-left: 1px solid var(--border) }
 }

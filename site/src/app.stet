@@ -1,17 +1,16 @@
 import widgets/tooltips
+import ./views/editor { Editor }
 import ./views/explorer { Explorer, Legend }
 import ./views/origin_lists { OriginLists }
 import ./views/roster { Roster }
 import ./views/summary { Summary }
+import ./views/toolbar { Toolbar }
 import ./views/trail_bar { TrailBar }
 import ./workspace
 
 view Page() {
   <div class="app">
-    <header>
-      <img src="/icon.svg" alt="" width="30" height="30"/>
-      <h1>"Where the Calls End Up"</h1>
-    </header>
+    <Toolbar class="toolbar"/>
     <Roster class="roster"/>
     <main>
       <Summary at={workspace.center}/>
@@ -20,6 +19,7 @@ view Page() {
       <Legend/>
       if workspace.origins is some(found) { <OriginLists team={workspace.center} found={found}/> }
     </main>
+    <Editor class="editor" key={workspace.center} at={workspace.center}/>
     <tooltips.Tooltips/>
   </div>
 }

@@ -1,21 +1,68 @@
-// The plan that's open, and where the person is in it.
+// The plan that's open, where the person is in it, and what they can undo.
+import extra/undo
 import ./rules/examples
 import ./rules/forecast { Forecast }
 import ./rules/origins { Origins }
 import ./rules/plan { Link }
+import ./rules/study { Change, Study }
 import ./rules/trail { Direction, Trail }
 
-pub var plan = examples.swamped_billing()
-pub var trail = Trail(5)
+// Undo brings back the trail too, so that the person sees what was undone.
+data Snapshot { study: Study, trail: Trail }
 
+pub var study = Study(examples.swamped_billing())
+var traced = Trail(5)
+var history = undo.History<Snapshot>.new(200)
+
+// This goes up at every change to the study.
+pub var revision = 0
+
+pub live plan = @study.plan
 pub live forecast = Forecast.of(@plan)
+pub live trail = @traced.fitted_to(@plan)
 pub live center = @trail.center()
 pub live origins = Origins.of(@plan, @forecast, @center)
-
-pub fn center_on(step: Size) { @trail = Trail(step) }
-
-pub fn follow(link: Link, direction: Direction) { @trail.follow(link, direction) }
-
-pub fn move_to_stop(stop: Size) { @trail.move_to(stop) }
+pub live can_undo = @history.can_undo()
+pub live can_redo = @history.can_redo()
 
 pub fn name_of(step: Size) -> Text { @plan.steps[step].name }
+
+pub fn center_on(step: Size) { @traced = Trail(step) }
+
+pub fn follow(link: Link, direction: Direction) {
+  @traced = @trail
+  @traced.follow(link, direction)
+}
+
+pub fn move_to_stop(stop: Size) { @traced.move_to(stop) }
+
+pub fn apply(change: Change) { commit(@study.after(change)) }
+
+// Makes a change as part of the last one, so that a single Undo takes back a whole drag.
+pub fn amend(change: Change) { show(@study.after(change)) }
+
+pub fn step_back() {
+  var snapshot = Snapshot { study: @study, trail: @trail }
+  if @history.undo(edit snapshot) { restore(snapshot) }
+}
+
+pub fn step_forward() {
+  var snapshot = Snapshot { study: @study, trail: @trail }
+  if @history.redo(edit snapshot) { restore(snapshot) }
+}
+
+fn restore(snapshot: Snapshot) {
+  show(snapshot.study)
+  @traced = snapshot.trail
+}
+
+fn commit(next: Study) {
+  if next == @study { return }
+  @history.record(Snapshot { study: @study, trail: @trail })
+  show(next)
+}
+
+fn show(next: Study) {
+  @study = next
+  @revision += 1
+}

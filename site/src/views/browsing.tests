@@ -13,3 +13,12 @@ pub fn follow_in(tab: BrowserTab, name: Str) { tab.click(css(".side-incoming str
 pub fn follow_out(tab: BrowserTab, name: Str) {
   tab.click(css(".side-outgoing strong", text: name))
 }
+
+pub fn enter(tab: BrowserTab, field: Str, text: Str) {
+  tab.type(field, text)
+  tab.press("enter")
+}
+
+pub fn shares_to(tab: BrowserTab, names: [Str]) -> List<Text> {
+  names.map(name => tab.value("Share to {name}"))
+}

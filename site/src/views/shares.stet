@@ -1,0 +1,114 @@
+// The sliders and fields that share a step's calls among its routes.
+import icons { Icon }
+import ../rules/split { Share, Split }
+import ../rules/streams { Stream }
+import ../rules/tuning
+import ../wording
+import ../workspace
+
+type Tenths = Decimal(1)
+type Percent = Tenths where 0 <= it <= 100, "Enter from 0 to 100, with one decimal at most."
+
+// How things stood when a slider was first moved. Each move starts again from here, so the other
+// shares keep their proportions even if it's dragged to 100% and back.
+data Drag { exit: Size, split: Split, pins: List<Size> }
+
+pub view Shares(at: Size, exits: Split) {
+  var pins: List<Size> = []
+  var drag: Drag? = none
+  var dragged_revision = 0
+
+  live flows = streams.outgoing(workspace.plan, workspace.forecast, at)
+
+  fn slide(exit: Size, share: Share) {
+    // Any other change since the last move, such as an Undo, has ended the drag.
+    if @drag?.exit != exit or @dragged_revision != workspace.revision { @drag = none }
+    start = copy (@drag else Drag { exit, split: exits, pins: @pins })
+    var tuned = start.split, pinned = start.pins
+    tuning.set_and_pin(edit tuned, edit pinned, exit, share)
+    @pins = pinned
+    if tuned == exits { return }
+
+    if @drag is none {
+      workspace.apply(:set_exits(at, tuned))
+    } else {
+      workspace.amend(:set_exits(at, tuned))
+    }
+
+    @drag = start
+    @dragged_revision = workspace.revision
+  }
+
+  fn toggle_pin(exit: Size) {
+    @drag = none
+    if @pins.has(exit) { @pins.retain(pinned => pinned != exit) } else { @pins.push(exit) }
+  }
+
+  <section class="shares">
+    <header>
+      <h3 class="eyebrow">"Where its calls go"</h3>
+      <span class="badge success">
+        "Total {wording.percent(@flows.sum(it => it.link.fraction()))}"
+      </span>
+    </header>
+    for exit, stream in @flows key exit {
+      <ShareRow
+        stream={stream}
+        is_pinned={@pins.has(exit)}
+        is_only={@flows.size == 1}
+        on.slide={slide(exit, value)}
+        on.release={@drag = none}
+        on.pin={toggle_pin(exit)}
+      />
+    }
+    <small class="muted">
+      if @flows.size == 1 {
+        "A step's only route takes all of its calls. Add another to share them."
+      } else {
+        "A share that you set is pinned, and the others make up the difference. The oldest pin gives way if they can't."
+      }
+    </small>
+  </section>
+}
+
+view ShareRow(stream: Stream, is_pinned: Bool, is_only: Bool, on.slide: Share, on.release, on.pin) {
+  live name = workspace.name_of(stream.link.route.to)
+  live percent: Percent = Tenths.units(stream.link.share)
+
+  <div class="share passage-{stream.passage.name}">
+    <p class="clipped"><strong>{@name}</strong>" "<small class="muted">{stream.label()}</small></p>
+    <input
+      type="range"
+      min="0"
+      max="100"
+      step="0.1"
+      aria-label="Slide the share to {@name}"
+      disabled={is_only}
+      value={@percent}
+      on.input={on.slide(value.units)}
+      on.blur={on.release()}
+    />
+    <span class="input">
+      <input
+        inputmode="decimal"
+        aria-label="Share to {@name}"
+        disabled={is_only}
+        value={@percent}
+        on.change={
+          on.slide(value.units)
+          on.release()
+        }
+      />
+      "%"
+    </span>
+    <button
+      class="ghost icon small pin"
+      aria-label="Pin the share to {@name}"
+      aria-pressed={is_pinned}
+      disabled={is_only}
+      on.click={on.pin()}
+    >
+      <Icon name={icons.pin}/>
+    </button>
+  </div>
+}

@@ -1,0 +1,75 @@
+import test_tabs { BrowserTab, css, open_tab }
+import ./browsing { center, centered, enter, figures, follow_in, shares_to }
+
+with test_tabs
+
+const slider = "Slide the share to Tech support"
+
+fn at_fault_menu() -> BrowserTab {
+  tab = open_tab("/")
+  center(tab, "Fault menu")
+  tab
+}
+
+fn fault_shares(tab: BrowserTab) -> Text {
+  shares_to(tab, ["Tech support", "Self-served", "Main menu", "Hung up"]).join(" ")
+}
+
+test "the other shares make up the difference, apart from those already set" {
+  tab = at_fault_menu()
+  enter(tab, "Share to Tech support", "84")
+  expect fault_shares(tab) == "84 11.0 3.5 1.5" and tab.is_visible("Total 100%")
+  enter(tab, "Share to Self-served", "6")
+  expect fault_shares(tab) == "84 6 7.0 3.0"
+}
+
+test "a share can be pinned by hand, until there's no room for it" {
+  tab = at_fault_menu()
+  tab.click("Pin the share to Self-served")
+  tab.type(slider, "58")
+  expect fault_shares(tab) == "58.0 22.0 14.0 6.0"
+  tab.type(slider, "84")
+  expect fault_shares(tab) == "84.0 11.0 3.5 1.5"
+  expect tab.attribute("Pin the share to Self-served", "aria-pressed") == "false"
+}
+
+test "a drag to the end and back keeps the proportions, and is one step to undo" {
+  tab = at_fault_menu()
+  for percent in ["90", "100", "84"] { tab.type(slider, percent) }
+  expect fault_shares(tab) == "84.0 11.0 3.5 1.5"
+  center(tab, "Sales")
+  tab.click("Undo")
+  expect centered(tab) == "Fault menu" and tab.is_disabled("Undo")
+  expect fault_shares(tab) == "68.0 22.0 7.0 3.0"
+}
+
+test "a share that isn't a percentage changes nothing" {
+  tab = at_fault_menu()
+  enter(tab, "Share to Tech support", each("101", "-1", "lots", "", "12.34"))
+  tab.focus("Share to Hung up")
+  expect fault_shares(tab) == "68.0 22.0 7.0 3.0" and tab.is_disabled("Undo")
+}
+
+test "the trail follows a change to one of its shares" {
+  tab = open_tab("/")
+  follow_in(tab, "Tech support")
+  enter(tab, "Share to Billing", "0")
+  expect tab.texts(css(".trail p")) == ["This route carries 0 calls a week."]
+}
+
+test "a team's handling time changes its hours, and not its callers" {
+  tab = open_tab("/")
+  enter(tab, "Minutes a call", "-4")
+  expect figures(tab) == ["2,951", "161", "348.6", "11.6"]
+  enter(tab, "Minutes a call", "4")
+  expect figures(tab) == ["2,951", "161", "174.3", "5.8"]
+  enter(tab, "People on the team", "5.5")
+  expect tab.is_visible("0.3 people short")
+}
+
+test "an entry that's left for another step goes to the step that it was typed in" {
+  tab = open_tab("/")
+  tab.type("Minutes a call", "4")
+  center(tab, "Sales")
+  expect tab.texts(css("nav .hours"))[..3] == ["174.3 h", "629.2 h", "352.7 h"]
+}
