@@ -1,6 +1,6 @@
 .app {
   display: grid;
-  grid-template: "top" "main" "editor" "roster" / minmax(0, 1fr);
+  grid-template: "top" "main" "editor" "roster" "dock" / minmax(0, 1fr);
 }
 
 .toolbar { grid-area: top }
@@ -16,17 +16,22 @@ main {
 }
 
 .editor { grid-area: editor; padding: 1.1rem 1rem; border-block: 1px solid var(--border); background: var(--card) }
+.dock { grid-area: dock; position: sticky; bottom: 0; z-index: 2 }
 .roster { grid-area: roster; padding: 1rem 0.6rem; background: var(--sidebar) }
 
 @media (width >= 50rem) {
-  .app { grid-template: "top top" auto "roster main" auto "roster editor" 1fr / 16rem minmax(0, 1fr) }
+  .app { grid-template: "top top" auto "roster main" auto "roster editor" 1fr "dock dock" auto / 16rem minmax(0, 1fr) }
   .roster { border-right: 1px solid var(--border) }
 }
 
 @media screen and (width >= 75rem) {
   .app {
     height: 100dvh;
-    grid-template: "top top top" auto "roster main editor" minmax(0, 1fr) / 16rem minmax(0, 1fr) 20rem;
+    grid-template:
+      "top top top" auto
+      "roster main editor" minmax(0, 1fr)
+      "roster dock editor" auto
+      / 16rem minmax(0, 1fr) 20rem;
   }
 
   main, .roster, .editor { position: relative; overflow-y: auto }

@@ -6,6 +6,7 @@ import ./views/roster { Roster }
 import ./views/summary { Summary }
 import ./views/toolbar { Toolbar }
 import ./views/trail_bar { TrailBar }
+import ./views/what_if { WhatIf }
 import ./workspace
 
 view Page() {
@@ -20,6 +21,7 @@ view Page() {
       if workspace.origins is some(found) { <OriginLists team={workspace.center} found={found}/> }
     </main>
     <Editor class="editor" key={workspace.center} at={workspace.center}/>
+    if workspace.study.is_what_if() { <WhatIf class="dock"/> }
     <tooltips.Tooltips/>
   </div>
 }

@@ -21,8 +21,8 @@ pub fn tenths(figure: F64) -> Text { rounded(figure, 1) }
 
 pub fn hours(figure: F64) -> Text { "{tenths(figure)} h" }
 
-// For a figure that someone typed, which is shown as they typed it.
-pub fn entered(figure: F64) -> Text { without_point_zero(figure.without_exponent()) }
+// For a figure that someone typed, which is never rounded.
+pub fn entered(figure: F64) -> Text { without_point_zero(figure.without_exponent()).with_commas() }
 
 pub fn percent(fraction: F64) -> Text { "{without_point_zero(tenths(fraction * 100.0))}%" }
 

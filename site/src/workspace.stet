@@ -19,6 +19,8 @@ pub var revision = 0
 
 pub live plan = @study.plan
 pub live forecast = Forecast.of(@plan)
+live baseline = @study.baseline
+pub live baseline_forecast = Forecast.of(@baseline)
 pub live trail = @traced.fitted_to(@plan)
 pub live center = @trail.center()
 pub live origins = Origins.of(@plan, @forecast, @center)
@@ -40,6 +42,11 @@ pub fn apply(change: Change) { commit(@study.after(change)) }
 
 // Makes a change as part of the last one, so that a single Undo takes back a whole drag.
 pub fn amend(change: Change) { show(@study.after(change)) }
+
+// These end a what-if, with its numbers or with the baseline's.
+pub fn keep() { commit(Study(@plan)) }
+
+pub fn put_back() { commit(Study(@baseline)) }
 
 pub fn step_back() {
   var snapshot = Snapshot { study: @study, trail: @trail }

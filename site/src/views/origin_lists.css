@@ -2,7 +2,7 @@
 
 .origins { display: grid; gap: 0.6rem 2rem; padding-top: 0.9rem; border-top: 1px solid var(--border) }
 h3 { grid-column: 1 / -1; margin: 0; font: 700 1.2rem var(--font-heading) }
-h4 { margin-bottom: 0.25rem }
+h4.eyebrow { margin-bottom: 0.25rem }
 
 button {
   display: grid;

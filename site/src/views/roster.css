@@ -10,7 +10,10 @@ header, p { margin: 0; padding: 0.3rem 0.5rem }
 .step-row { display: grid; grid-template-columns: auto minmax(0, 1fr) auto; gap: 0.5rem }
 .team-row { display: grid; grid-template-columns: minmax(0, 1fr) auto; gap: 0.15rem 0.5rem }
 .team-row .name { font-weight: 600 }
-.hours { justify-self: end }
+.hours, .moved { justify-self: end }
+
+/* The badge takes up no height, so the list stays still while a slider is dragged. */
+.moved { display: flex; align-items: center; height: 0 }
 
 .need { color: var(--muted-foreground) }
 .need.short { color: var(--destructive); font-weight: 600 }

@@ -1,9 +1,11 @@
 // The list of every step, with each team's workload. Picking one centers it.
 import ../rules/forecast { Workload }
 import ../rules/plan { Kind, Step, Team }
+import ../rules/ripples
 import ../wording
 import ../workspace
 import ./kind_icon { KindIcon }
+import ./what_if { ShiftBadge }
 
 pub view Roster(...nav) {
   live total = workspace.forecast.total_hours(workspace.plan)
@@ -61,6 +63,9 @@ view StepRow(at: Size, step: Step) {
 }
 
 view TeamRow(at: Size, name: Str, team: Team) {
+  live shift =
+    ripples.shift_between(workspace.baseline_forecast.hours_at(at), workspace.forecast.hours_at(at))
+
   <Pick at={at} class="team-row">
     <span class="name clipped">{name}</span>
     if workspace.forecast.outcomes[at].workload is some(workload) {
@@ -70,6 +75,7 @@ view TeamRow(at: Size, name: Str, team: Team) {
       <span class="hours badge danger">"Trap"</span>
       <small class="need">"No estimate"</small>
     }
+    if @shift is some(shift) { <span class="moved"><ShiftBadge shift={shift}/></span> }
   </Pick>
 }
 

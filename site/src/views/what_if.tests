@@ -1,0 +1,53 @@
+import test_tabs { BrowserTab, css, open_tab }
+import ./browsing { center, enter }
+
+with test_tabs
+
+// Half as many callers hear the outage message.
+fn with_more_faults() -> BrowserTab {
+  tab = open_tab("/")
+  center(tab, "Fault menu")
+  enter(tab, "Share to Tech support", "84")
+  tab
+}
+
+test "one share shows the hours that land on teams several steps away" {
+  tab = with_more_faults()
+  expect tab.texts(css(".ripples strong")) == [
+    "Tech support", "Billing", "Sales", "Engineers", "Moving home", "Cancellations", "Complaints",
+  ]
+  expect tab.texts(css(".ripples .shift"))
+    == ["+134.6 h", "+22.3 h", "−2.4 h", "+13.3 h", "−2.3 h", "−2.6 h", "+4.4 h"]
+  expect tab.texts(css(".ripples small")).map(text => text.first_bytes(1)).join("") == "1222333"
+  expect tab.texts(css(".overall .shift")) == ["+167.2 h"]
+  expect tab.texts(css("nav .shift"))[..2] == ["+22.3 h", "+134.6 h"]
+}
+
+test "the changes are listed with what they were before" {
+  tab = with_more_faults()
+  center(tab, "Sales")
+  enter(tab, "Minutes a call", "7.5")
+  center(tab, "Main number")
+  enter(tab, "New callers a week", "15000")
+  expect tab.texts(css(".changes li")) == [
+    "Main number: 12,000 → 15,000 callers",
+    "Fault menu: Tech support 68% → 84%, Self-served 22% → 11%, Main menu 7% → 3.5%, Hung up 3% → 1.5%",
+    "Sales: 7 → 7.5 minutes",
+  ]
+}
+
+test "putting back restores the numbers, and can be undone" {
+  tab = with_more_faults()
+  tab.click("Put back")
+  expect tab.texts(css("nav .total b")) == ["1,984.6 h"] and tab.count(css(".shift")) == 0
+  tab.click("Undo")
+  expect tab.texts(css(".overall .shift")) == ["+167.2 h"]
+}
+
+test "after keeping a change, the next one is compared with it" {
+  tab = with_more_faults()
+  tab.click("Keep")
+  expect tab.texts(css("nav .total b")) == ["2,151.8 h"] and tab.count(css(".shift")) == 0
+  enter(tab, "Share to Tech support", "68")
+  expect tab.texts(css(".overall .shift")) == ["−167.2 h"]
+}
