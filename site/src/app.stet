@@ -1,4 +1,5 @@
 import widgets/tooltips
+import ./dialogs/dialogs { OpenDialog }
 import ./views/editor { Editor }
 import ./views/explorer { Explorer, Legend }
 import ./views/origin_lists { OriginLists }
@@ -22,6 +23,7 @@ view Page() {
     </main>
     <Editor class="editor" key={workspace.center} at={workspace.center}/>
     if workspace.study.is_what_if() { <WhatIf class="dock"/> }
+    <OpenDialog/>
     <tooltips.Tooltips/>
   </div>
 }

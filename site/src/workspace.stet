@@ -3,7 +3,8 @@ import extra/undo
 import ./rules/examples
 import ./rules/forecast { Forecast }
 import ./rules/origins { Origins }
-import ./rules/plan { Link }
+import ./rules/plan { Link, Step, position_after_removal }
+import ./rules/split { Route }
 import ./rules/study { Change, Study }
 import ./rules/trail { Direction, Trail }
 
@@ -42,6 +43,23 @@ pub fn apply(change: Change) { commit(@study.after(change)) }
 
 // Makes a change as part of the last one, so that a single Undo takes back a whole drag.
 pub fn amend(change: Change) { show(@study.after(change)) }
+
+// Adds a step, with a route to it from `source`. One that has no source is centered.
+pub fn add_step(step: Step, source: Size?) {
+  added = @plan.steps.size
+  grown = @study.after(:add_step(step))
+  if source is some(from) {
+    commit(grown.after(:add_route(from, Route { to: added })))
+  } else {
+    commit(grown)
+    center_on(added)
+  }
+}
+
+pub fn remove_step(at: Size, heir: Size) {
+  apply(:remove_step(at, heir))
+  center_on(position_after_removal(heir, at))
+}
 
 // These end a what-if, with its numbers or with the baseline's.
 pub fn keep() { commit(Study(@plan)) }

@@ -1,4 +1,6 @@
 // The fields of the centered step.
+import icons { Icon }
+import ../modal
 import ../rules/plan { Role, Team }
 import ../workspace
 import ./shares { Shares }
@@ -8,11 +10,23 @@ pub view Editor(at: Size, ...aside) {
 
   <aside aria-label="Edit {@step.name}" ...>
     <div class="fields">
-      <h2>"Adjust {@step.name}"</h2>
+      <header>
+        <h2>"Adjust {@step.name}"</h2>
+        <button
+          class="ghost icon small"
+          aria-label="Rename or remove"
+          data-tip="Rename or remove"
+          on.click={modal.open(:step(at))}
+        >
+          <Icon name={icons.pencil}/>
+        </button>
+      </header>
       <Numbers role={@step.role} on.set={workspace.apply(:set_role(at, value))}/>
       if @step.exits is some(exits) {
-        // Pins go by position, so they start over when a route comes or goes.
-        <Shares key={exits.routes.size} at={at} exits={exits}/>
+        <Shares at={at} exits={exits}/>
+        <button on.click={modal.open(:new_route(at))}>
+          <Icon name={icons.split}/>"Add a route"
+        </button>
       } else {
         <p class="muted">"Calls end here, so there's nothing to pass on."</p>
       }

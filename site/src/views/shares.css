@@ -14,6 +14,6 @@ p { grid-column: 1 / 3; margin: 0 }
 input[type="range"] { grid-column: 1; width: 100%; --ring: var(--stream) }
 .input { min-height: 0; padding-block: 0 }
 .input input { min-width: 0; min-height: 0; height: 1.7rem; padding-block: 0; text-align: end }
-.pin { color: var(--muted-foreground) }
+button { color: var(--muted-foreground) }
 .pin[aria-pressed="true"] { color: var(--primary-text) }
 .pin[aria-pressed="true"] :global(svg) { fill: currentColor }

@@ -1,5 +1,6 @@
 // The sliders and fields that share a step's calls among its routes.
 import icons { Icon }
+import ../modal
 import ../rules/split { Share, Split }
 import ../rules/streams { Stream }
 import ../rules/tuning
@@ -17,8 +18,17 @@ pub view Shares(at: Size, exits: Split) {
   var pins: List<Size> = []
   var drag: Drag? = none
   var dragged_revision = 0
+  var route_count = exits.routes.size
 
   live flows = streams.outgoing(workspace.plan, workspace.forecast, at)
+
+  // Pins go by position, so they'd land on the wrong routes after one was removed.
+  task unpin_after_removal {
+    restart on exits.routes.size
+
+    if exits.routes.size < @route_count { @pins = [] }
+    @route_count = exits.routes.size
+  }
 
   fn slide(exit: Size, share: Share) {
     // Any other change since the last move, such as an Undo, has ended the drag.
@@ -75,8 +85,19 @@ view ShareRow(stream: Stream, is_pinned: Bool, is_only: Bool, on.slide: Share, o
   live name = workspace.name_of(stream.link.route.to)
   live percent: Percent = Tenths.units(stream.link.share)
 
-  <div class="share passage-{stream.passage.name}">
+  <div
+    class="share passage-{stream.passage.name}"
+    role="group"
+    aria-label="{@name}: {stream.label()}"
+  >
     <p class="clipped"><strong>{@name}</strong>" "<small class="muted">{stream.label()}</small></p>
+    <button
+      class="ghost icon small"
+      aria-label="Edit the route to {@name}"
+      on.click={modal.open(:route(stream.link.from, stream.link.exit))}
+    >
+      <Icon name={icons.ellipsis}/>
+    </button>
     <input
       type="range"
       min="0"
@@ -90,6 +111,7 @@ view ShareRow(stream: Stream, is_pinned: Bool, is_only: Bool, on.slide: Share, o
     />
     <span class="input">
       <input
+        id="share-{stream.link.exit}"
         inputmode="decimal"
         aria-label="Share to {@name}"
         disabled={is_only}

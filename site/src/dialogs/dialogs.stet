@@ -1,0 +1,14 @@
+import ../modal
+import ./route_dialogs { EditRoute, NewRoute }
+import ./step_dialogs { EditStep, NewStep }
+
+pub view OpenDialog() {
+  current = modal.current else return
+
+  match current {
+    :new_step => <NewStep/>
+    :step(at) => <EditStep at={at}/>
+    :new_route(at) => <NewRoute at={at}/>
+    :route(at, exit) => <EditRoute at={at} exit={exit}/>
+  }
+}

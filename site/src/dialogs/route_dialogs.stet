@@ -1,0 +1,62 @@
+// Adding, changing and removing a step's routes.
+import ../modal
+import ../rules/split { Route }
+import ../workspace
+import ./parts { FormDialog, StepSelect }
+
+pub view NewRoute(at: Size) {
+  fn add(route: Route) {
+    workspace.apply(:add_route(at, route))
+    parts.ask_for_newest_share(at)
+  }
+
+  <RouteForm at={at} route={none} accept="Add" on.save={add(value)}/>
+}
+
+pub view EditRoute(at: Size, exit: Size) {
+  live links = workspace.plan.links_from(at)
+
+  <RouteForm
+    at={at}
+    route={@links[exit].route}
+    accept="Save"
+    on.save={workspace.apply(:reroute(at, exit, value))}
+  >
+    if @links.size > 1 {
+      <button type="button" class="danger end" on.click={workspace.apply(:remove_route(at, exit))}>
+        "Remove route"
+      </button>
+    }
+  </RouteForm>
+}
+
+view RouteForm(at: Size, route: Route?, accept: Str, on.save: Route, children: view()) {
+  var to = route?.to
+  var label = route?.label else ""
+  var is_overflow = route?.is_overflow else false
+
+  fn save() {
+    on.save(Route { to: @to else return, label: @label.trim(), is_overflow: @is_overflow })
+    modal.close()
+  }
+
+  <FormDialog
+    title="Route from {workspace.name_of(at)}"
+    accept={accept}
+    can_accept={@to is not none}
+    on.accept={save()}
+  >
+    view extra() { children() }
+    <StepSelect label="Goes to" chosen={edit @to}/>
+    <label>
+      "Note (optional)"
+      <input maxlength="60" placeholder="Press 2, Wrong team, Queue full…" value={edit @label}/>
+    </label>
+    if workspace.plan.steps[at].kind() == :team {
+      <label><input type="checkbox" checked={edit @is_overflow}/>"This is an overflow"</label>
+      <small class="muted">
+        "Calls that overflow leave the queue unanswered, so they take none of this team's time."
+      </small>
+    }
+  </FormDialog>
+}

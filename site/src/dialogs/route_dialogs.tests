@@ -1,0 +1,43 @@
+import test_tabs { css, open_tab }
+import ../views/browsing { center, enter, figures, follow_in, shares_to }
+
+with test_tabs
+
+test "a route that loops back adds repeat visits and work, but no callers" {
+  tab = open_tab("/")
+  center(tab, "Engineers")
+  expect figures(tab) == ["833", "2", "83.4", "2.8"]
+  tab.click("Add a route")
+  tab.type("Goes to", "Engineers")
+  tab.click("Add")
+  enter(tab, "Share to Engineers", "50")
+  expect figures(tab) == ["833", "836", "166.9", "5.6"]
+}
+
+test "calls that overflow take none of the team's time" {
+  tab = open_tab("/")
+  center(tab, "Engineers")
+  tab.click("Edit the route to Billing")
+  tab.click("This is an overflow")
+  tab.click("Save")
+  expect tab.is_visible("734 answered × 6 min") and figures(tab)[2] == "73.4"
+}
+
+test "removing a route hands on its share and ends a trail that took it, but the last one stays" {
+  tab = open_tab("/")
+  follow_in(tab, "Engineers")
+  tab.click("Edit the route to Billing")
+  tab.click("Remove route")
+  expect shares_to(tab, ["Resolved"]) == ["100.0"] and tab.count(css(".trail .stop")) == 0
+  tab.click("Edit the route to Resolved")
+  expect not tab.is_visible("Remove route")
+}
+
+test "a pin doesn't pass to another route when its own is removed" {
+  tab = open_tab("/")
+  tab.click("Pin the share to Complaints")
+  expect tab.count(css(".pin[aria-pressed=true]")) == 1
+  tab.click("Edit the route to Complaints")
+  tab.click("Remove route")
+  expect tab.count(css(".pin[aria-pressed=true]")) == 0
+}

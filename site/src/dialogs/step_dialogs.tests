@@ -1,0 +1,72 @@
+import test_tabs { css, open_tab }
+import ../views/browsing { center, centered, enter, figures, shares_to }
+
+with test_tabs
+
+test "teams are added one after another, and each keeps the share that it was given" {
+  tab = open_tab("/")
+  center(tab, "Sales number")
+  for (name, share) in [("Business", "60"), ("Students", "30")] {
+    tab.click("Add a step")
+    enter(tab, "Name", name)
+    expect tab.is_focused("Share to {name}")
+    enter(tab, "Share to {name}", share)
+  }
+
+  expect tab.texts(css(".side-outgoing b")) == ["150", "900", "450"]
+  center(tab, "Business")
+  expect figures(tab) == ["900", "0", "90.0", "3.0"]
+}
+
+test "a new line brings new callers" {
+  tab = open_tab("/")
+  tab.click("Add a step")
+  tab.type("Kind", "Phone line")
+  tab.type("Passes its calls to", "Billing")
+  enter(tab, "Name", "Number on the bill")
+  expect centered(tab) == "Number on the bill" and tab.is_visible("6.9% of all 14,500")
+  expect tab.is_disabled("Share to Billing")
+}
+
+test "a step needs a name of its own, and a canceled form changes nothing" {
+  tab = open_tab("/")
+  tab.click("Add a step")
+  enter(tab, "Name", "  ")
+  enter(tab, "Name", " billing ")
+  expect tab.is_visible("Another step has that name.") and tab.is_disabled("Add")
+  tab.press("escape")
+  expect tab.is_disabled("Undo")
+  tab.click("Add a step")
+  expect tab.value("Name") == ""
+}
+
+test "a renamed step isn't a what-if" {
+  tab = open_tab("/")
+  tab.click("Rename or remove")
+  enter(tab, "Name", "Accounts")
+  expect centered(tab) == "Accounts" and not tab.is_visible("Put back")
+}
+
+test "a removed step's calls go where the person says, and Undo brings it back" {
+  tab = open_tab("/")
+  tab.click("Rename or remove")
+  tab.click("Remove step…")
+  expect tab.is_disabled("Remove")
+  tab.type("Send those calls to", "Self-served")
+  tab.click("Remove")
+  expect centered(tab) == "Self-served"
+  center(tab, "Engineers")
+  expect shares_to(tab, ["Resolved", "Self-served"]) == ["88.0", "12.0"]
+  tab.click("Undo")
+  expect centered(tab) == "Billing" and figures(tab)[2] == "348.6"
+}
+
+test "the last step in the plan can be removed while it's centered" {
+  tab = open_tab("/")
+  center(tab, "Hung up")
+  tab.click("Rename or remove")
+  tab.click("Remove step…")
+  tab.type("Send those calls to", "Resolved")
+  tab.click("Remove")
+  expect centered(tab) == "Resolved" and figures(tab) == ["11,670", "0"]
+}
