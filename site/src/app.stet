@@ -7,6 +7,7 @@ import ./views/roster { Roster }
 import ./views/summary { Summary }
 import ./views/toolbar { Toolbar }
 import ./views/trail_bar { TrailBar }
+import ./views/trap_alerts { TrapAlerts }
 import ./views/what_if { WhatIf }
 import ./workspace
 
@@ -15,6 +16,7 @@ view Page() {
     <Toolbar class="toolbar"/>
     <Roster class="roster"/>
     <main>
+      <TrapAlerts/>
       <Summary at={workspace.center}/>
       <TrailBar/>
       <Explorer key={workspace.center} at={workspace.center}/>
