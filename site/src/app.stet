@@ -16,6 +16,11 @@ view Page() {
     <Toolbar class="toolbar"/>
     <Roster class="roster"/>
     <main>
+      if workspace.is_save_unreadable {
+        <p class="alert warning">
+          "The plan saved in this browser couldn't be read, so this is the example."
+        </p>
+      }
       <TrapAlerts/>
       <Summary at={workspace.center}/>
       <TrailBar/>

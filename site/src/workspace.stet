@@ -1,9 +1,10 @@
 // The plan that's open, where the person is in it, and what they can undo.
+import storage
 import extra/undo
 import ./rules/examples
 import ./rules/forecast { Forecast }
 import ./rules/origins { Origins }
-import ./rules/plan { Link, Step, position_after_removal }
+import ./rules/plan { Link, Plan, Step, position_after_removal }
 import ./rules/split { Route }
 import ./rules/study { Change, Study }
 import ./rules/trail { Direction, Trail }
@@ -11,13 +12,21 @@ import ./rules/trail { Direction, Trail }
 // Undo brings back the trail too, so that the person sees what was undone.
 data Snapshot { study: Study, trail: Trail }
 
-pub var study = Study(examples.swamped_billing())
-var traced = Trail(5)
 var history = undo.History<Snapshot>.new(200)
 
 // This goes up at every change to the study.
 pub var revision = 0
 
+live saved = storage.slot(
+  "study",
+  Study(examples.swamped_billing()),
+  on.outside_change: adopt_outside_change(),
+)
+
+var traced = first_trail(@saved.value.plan)
+
+pub live study = @saved.value
+pub live is_save_unreadable = @saved.is_unreadable
 pub live plan = @study.plan
 pub live forecast = Forecast.of(@plan)
 live baseline = @study.baseline
@@ -88,6 +97,14 @@ fn commit(next: Study) {
 }
 
 fn show(next: Study) {
-  @study = next
+  @saved.set(next)
   @revision += 1
 }
+
+// An Undo here would now erase another tab's work.
+fn adopt_outside_change() {
+  @history.clear()
+  @revision += 1
+}
+
+fn first_trail(opened: Plan) -> Trail { Trail(Forecast.of(opened).most_strained(opened)) }

@@ -63,6 +63,20 @@ pub fn Forecast.total_hours(self, plan: Plan) -> F64? {
   total
 }
 
+// The team that's shortest of people, or the first step if no team has an estimate.
+pub fn Forecast.most_strained(self, plan: Plan) -> Size {
+  var strained: Size = 0
+  var largest = -F64.infinity()
+  for at, step in plan.steps {
+    :team(team) = step.role else continue
+    workload = @outcomes[at].workload else continue
+    shortfall = workload.people - team.staff
+    if shortfall > largest { (strained, largest) = (at, shortfall) }
+  }
+
+  strained
+}
+
 fn outcome_at(plan: Plan, at: Size) -> Outcome {
   counted = traffic.at_step(plan, at)
   :team(team) = plan.steps[at].role else return Outcome { traffic: counted }

@@ -1,4 +1,5 @@
 // A phone system: its steps, and the routes that calls take between them.
+import json { Json }
 import ./split { Route, Split, whole }
 
 // The forecast is worked out again at each move of a slider, which has to stay quick. This limit
@@ -54,6 +55,8 @@ pub type Plan {
   claim 1 <= @steps.size <= max_steps
   // No route leads to a step that isn't there.
   claim every step in @steps { step.stays_within(@steps.size) }
+
+pub Plan is Json
 
 fn Step.stays_within(self, count: Int) -> Bool {
   split = @exits else return true

@@ -1,5 +1,6 @@
 // How the calls that leave one step are shared among its routes.
 import decimal
+import json { Json }
 
 // A share is counted in tenths of a percent, so that adding shares up is exact.
 pub const whole = 1000
@@ -14,6 +15,8 @@ pub type Split { pub readonly routes: List<Route>, pub readonly shares: List<Int
   claim @shares.size == @routes.size
   claim every share in @shares { share >= 0 }
   claim @shares.sum() == whole
+
+pub Split is Json
 
 pub fn Split.all_to(route: Route) -> Split { Split { routes: [route], shares: [whole] } }
 

@@ -1,4 +1,5 @@
 // A plan, and the earlier version that a what-if compares it with.
+import json { Json }
 import ./plan { Name, Plan, Role, Step, WeeklyHours }
 import ./split { Route, Split }
 
@@ -16,6 +17,8 @@ pub type Change =
 // The two plans have the same steps and routes, and differ only in their numbers.
 pub type Study { pub readonly plan: Plan, pub readonly baseline: Plan }
   where have_same_shape(plan, baseline)
+
+pub Study is Json
 
 fn have_same_shape(plan: Plan, other: Plan) -> Bool {
   plan.steps.size == other.steps.size and every at, step in plan.steps {

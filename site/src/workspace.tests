@@ -1,0 +1,39 @@
+import test_tabs { css, open_tab, wait }
+import ./views/browsing { centered, enter, figures }
+
+with test_tabs
+
+test "a what-if outlasts a reload, and the page opens on the team that's shortest of people" {
+  tab = open_tab("/")
+  browsing.center(tab, "Sales")
+  enter(tab, "Minutes a call", "14")
+  tab.reload()
+  expect centered(tab) == "Sales" and tab.texts(css(".overall .shift")) == ["+352.7 h"]
+}
+
+test "two tabs build on each other's changes, and neither can undo the other's" {
+  (first, second) = (open_tab("/"), open_tab("/"))
+  enter(first, "Minutes a call", "4")
+  wait(1s)
+  first.click("Add a route")
+  enter(second, "People on the team", "5")
+  wait(1s)
+  expect first.count(css("dialog")) == 0 and first.is_disabled("Undo")
+  expect first.is_visible("0.8 people short") and second.is_visible("0.8 people short")
+}
+
+test "a saved plan whose shares don't total 100% isn't used" {
+  tab = open_tab("/")
+  enter(tab, "Minutes a call", "4")
+  text = tab.stored(:local, "study") else panic("the change was saved")
+  tab.store(:local, "study", text.replace("[880,120]", "[880,121]"))
+  tab.reload()
+  expect tab.has_text(css(".alert"), "couldn't be read") and figures(tab)[2] == "348.6"
+}
+
+test "the page goes on working when the browser has no room to save" {
+  tab = open_tab("/")
+  tab.set_storage_full(true)
+  enter(tab, "Minutes a call", "4")
+  expect figures(tab)[2] == "174.3"
+}
