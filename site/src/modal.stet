@@ -1,7 +1,13 @@
 // Which dialog is open.
 import ./workspace
 
-pub type Modal = new_step | step(at: Size) | new_route(at: Size) | route(at: Size, exit: Size)
+pub type Modal =
+  | new_step
+  | step(at: Size)
+  | new_route(at: Size)
+  | route(at: Size, exit: Size)
+  | settings
+  | open_plan
 
 var requested: Modal? = none
 var requested_at = 0

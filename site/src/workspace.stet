@@ -70,6 +70,11 @@ pub fn remove_step(at: Size, heir: Size) {
   center_on(position_after_removal(heir, at))
 }
 
+pub fn open(opened: Study) {
+  commit(opened)
+  @traced = first_trail(opened.plan)
+}
+
 // These end a what-if, with its numbers or with the baseline's.
 pub fn keep() { commit(Study(@plan)) }
 
@@ -107,4 +112,7 @@ fn adopt_outside_change() {
   @revision += 1
 }
 
-fn first_trail(opened: Plan) -> Trail { Trail(Forecast.of(opened).most_strained(opened)) }
+// A plan with no team to look at opens on a menu, since that's where one would be added.
+fn first_trail(opened: Plan) -> Trail {
+  Trail(Forecast.of(opened).most_strained(opened) else opened.positions_of(:menu).first() else 0)
+}

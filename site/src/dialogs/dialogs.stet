@@ -1,4 +1,5 @@
 import ../modal
+import ./plan_dialogs { OpenPlan, PlanSettings }
 import ./route_dialogs { EditRoute, NewRoute }
 import ./step_dialogs { EditStep, NewStep }
 
@@ -10,5 +11,7 @@ pub view OpenDialog() {
     :step(at) => <EditStep at={at}/>
     :new_route(at) => <NewRoute at={at}/>
     :route(at, exit) => <EditRoute at={at} exit={exit}/>
+    :settings => <PlanSettings/>
+    :open_plan => <OpenPlan/>
   }
 }

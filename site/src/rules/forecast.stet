@@ -63,9 +63,9 @@ pub fn Forecast.total_hours(self, plan: Plan) -> F64? {
   total
 }
 
-// The team that's shortest of people, or the first step if no team has an estimate.
-pub fn Forecast.most_strained(self, plan: Plan) -> Size {
-  var strained: Size = 0
+// The team that's shortest of people, among those that have an estimate.
+pub fn Forecast.most_strained(self, plan: Plan) -> Size? {
+  var strained: Size? = none
   var largest = -F64.infinity()
   for at, step in plan.steps {
     :team(team) = step.role else continue

@@ -22,3 +22,13 @@ pub fn enter(tab: BrowserTab, field: Str, text: Str) {
 pub fn shares_to(tab: BrowserTab, names: [Str]) -> List<Text> {
   names.map(name => tab.value("Share to {name}"))
 }
+
+pub fn pick_from_plan_menu(tab: BrowserTab, item: Str) {
+  tab.click(css("#plan-menu"))
+  tab.click(item)
+}
+
+pub fn open_example(tab: BrowserTab, name: Str) {
+  pick_from_plan_menu(tab, "New or open…")
+  tab.click(css("dialog strong", text: name))
+}

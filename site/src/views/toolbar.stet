@@ -1,6 +1,8 @@
 // The bar along the top of the page.
 import icons { Icon }
+import widgets/menus
 import ../modal
+import ../plan_files
 import ../rules/plan { max_steps }
 import ../workspace
 
@@ -10,6 +12,7 @@ pub view Toolbar(...header) {
   <header ...>
     <img src="/icon.svg" alt="" width="30" height="30"/>
     <h1>"Where the Calls End Up"</h1>
+    <PlanMenu/>
     <button
       class="ghost icon"
       aria-label="Undo"
@@ -35,4 +38,17 @@ pub view Toolbar(...header) {
       </span>
     </button>
   </header>
+}
+
+view PlanMenu() {
+  <menus.Menu id="plan-menu" class="ghost plan" aria-label="Plan: {workspace.plan.title}">
+    view label() {
+      <Icon name={icons.folder_open}/>
+      <span class="wide-only clipped">{workspace.plan.title}</span>
+      <Icon name={icons.chevron_down} class="wide-only"/>
+    }
+    <menus.MenuItem on.click={modal.open(:open_plan)}>"New or open…"</menus.MenuItem>
+    <menus.MenuItem on.click={plan_files.download()}>"Download"</menus.MenuItem>
+    <menus.MenuItem on.click={modal.open(:settings)}>"Settings…"</menus.MenuItem>
+  </menus.Menu>
 }

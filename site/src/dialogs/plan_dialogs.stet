@@ -1,0 +1,102 @@
+// The dialogs that are about the plan as a whole.
+import unicode
+import uploads
+import widgets/dialog
+import ../modal
+import ../plan_files
+import ../rules/examples
+import ../rules/plan { Name, WeeklyHours }
+import ../rules/study { Study }
+import ../workspace
+import ./parts { FormDialog }
+
+pub view PlanSettings() {
+  var typed_title: Text = workspace.plan.title
+  var hours: WeeklyHours? = workspace.plan.hours_per_person
+  live title = Name.of(unicode.trim(@typed_title))
+
+  fn save() {
+    workspace.apply(:describe_plan(@title else return, @hours else return))
+    modal.close()
+  }
+
+  <FormDialog
+    title="Plan settings"
+    accept="Save"
+    can_accept={@title is not none}
+    on.accept={save()}
+  >
+    <label>"Title" <input required maxlength="60" value={edit @typed_title}/></label>
+    <label>
+      "Hours on calls, per person per week"
+      <input required inputmode="decimal" value={edit @hours}/>
+    </label>
+    <small class="muted">
+      "Leave out breaks, training, leave and time spent waiting for the next call."
+    </small>
+  </FormDialog>
+}
+
+pub view OpenPlan() {
+  var refused_file: Text? = none
+
+  action open_file(files: List<File>) {
+    restart if running
+
+    file = files.first() else return
+    if await plan_files.read(file) is some(study) {
+      open(study)
+    } else {
+      @refused_file = Files.name(file)
+    }
+  }
+
+  <dialog.Dialog aria-label="Open a plan" on.close={modal.close()}>
+    <div class="stack">
+      <h2>"Open a plan"</h2>
+      <p class="muted">
+        "This replaces {workspace.plan.title}. Undo brings it back until you close the page, or you can "
+        <button class="link" on.click={plan_files.download()}>"download it first"</button>
+        "."
+      </p>
+      <Choice
+        name="Start from scratch"
+        detail="One line and one menu, ready for your teams."
+        on.click={open(Study(examples.starter()))}
+      />
+      <Choice
+        name="The swamped billing team"
+        detail="Few callers press 4, so where does its work come from?"
+        on.click={open(Study(examples.swamped_billing()))}
+      />
+      <Choice
+        name="The City Hall runaround"
+        detail="Three offices pass callers round forever. Give them a way out."
+        on.click={open(Study(examples.runaround()))}
+      />
+      <uploads.DropZone class="empty drop" on.files={open_file(value)}>
+        "Drop a downloaded plan here, or"
+        <uploads.FileButton accept=".json" multiple={false} on.files={open_file(value)}>
+          "Choose a file"
+        </uploads.FileButton>
+      </uploads.DropZone>
+      if @refused_file is some(name) {
+        <p class="alert danger" role="alert">
+          "{name} wasn't opened. It isn't a plan from this page, or it's been edited so that it breaks a rule."
+        </p>
+      }
+      <div class="row"><button on.click={modal.close()}>"Cancel"</button></div>
+    </div>
+  </dialog.Dialog>
+}
+
+fn open(study: Study) {
+  workspace.open(study)
+  modal.close()
+}
+
+view Choice(name: Str, detail: Str, ...button) {
+  <button class="plain choice" ...>
+    <strong>{name}</strong><small class="muted">{detail}</small>
+  </button>
+}
