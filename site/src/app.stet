@@ -1,3 +1,4 @@
+import widgets/tabs
 import widgets/tooltips
 import ./dialogs/dialogs { OpenDialog }
 import ./views/editor { Editor }
@@ -5,32 +6,57 @@ import ./views/explorer { Explorer, Legend }
 import ./views/origin_lists { OriginLists }
 import ./views/roster { Roster }
 import ./views/summary { Summary }
+import ./views/switchboard { Switchboard }
 import ./views/toolbar { Toolbar }
 import ./views/trail_bar { TrailBar }
 import ./views/trap_alerts { TrapAlerts }
 import ./views/what_if { WhatIf }
 import ./workspace
 
+table Lens | label: Str {
+  streams | "Streams"
+  switchboard | "Switchboard"
+}
+
 view Page() {
   <div class="app">
     <Toolbar class="toolbar"/>
     <Roster class="roster"/>
-    <main>
-      if workspace.is_save_unreadable {
-        <p class="alert warning">
-          "The plan saved in this browser couldn't be read, so this is the example."
-        </p>
-      }
-      <TrapAlerts/>
-      <Summary at={workspace.center}/>
-      <TrailBar/>
-      <Explorer key={workspace.center} at={workspace.center}/>
-      <Legend/>
-      if workspace.origins is some(found) { <OriginLists team={workspace.center} found={found}/> }
-    </main>
+    <Stage/>
     <Editor class="editor" key={workspace.center} at={workspace.center}/>
     if workspace.study.is_what_if() { <WhatIf class="dock"/> }
     <OpenDialog/>
     <tooltips.Tooltips/>
   </div>
+}
+
+view Stage() {
+  var lens = Lens.streams
+
+  <main>
+    if workspace.is_save_unreadable {
+      <p class="alert warning">"The plan saved in this browser couldn't be read, so this is the example."</p>
+    }
+    <TrapAlerts/>
+    <tabs.Tabs id="lens" aria-label="Views" items={Lens.all} selected={@lens} on.select={@lens = value}>
+      view label(choice) { {choice.label} }
+    </tabs.Tabs>
+    <tabs.Panel id="lens" class="panel">
+      match @lens {
+        :streams => <CenteredStep at={workspace.center}/>
+        :switchboard => {
+          <Switchboard/>
+          <Legend/>
+        }
+      }
+    </tabs.Panel>
+  </main>
+}
+
+view CenteredStep(at: Size) {
+  <Summary at={at}/>
+  <TrailBar/>
+  <Explorer key={at} at={at}/>
+  <Legend/>
+  if workspace.origins is some(found) { <OriginLists team={at} found={found}/> }
 }

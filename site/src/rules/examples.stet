@@ -106,7 +106,7 @@ pub fn swamped_billing() -> Plan {
 
 pub fn runaround() -> Plan {
   assemble("City Hall", [
-    ("Switchboard", :line(2_000), [pass(100, "Main menu")]),
+    ("City line", :line(2_000), [pass(100, "Main menu")]),
     (
       "Main menu",
       :menu,
