@@ -6,7 +6,7 @@
 .toolbar { grid-area: top }
 
 main { grid-area: main; container-type: inline-size; padding: 0.4rem clamp(1rem, 1.8vw, 2rem) 2rem }
-main, .panel { display: grid; grid-template-columns: minmax(0, 1fr); align-content: start; gap: 0.85rem }
+main, .panel { display: grid; grid-template-columns: minmax(0, 1fr); grid-auto-rows: max-content; gap: 0.85rem }
 .panel { margin: 0; padding: 0 }
 
 .editor { grid-area: editor; padding: 1.1rem 1rem; border-block: 1px solid var(--border); background: var(--card) }

@@ -5,6 +5,7 @@ import ./views/editor { Editor }
 import ./views/explorer { Explorer, Legend }
 import ./views/origin_lists { OriginLists }
 import ./views/roster { Roster }
+import ./views/staffing { Staffing }
 import ./views/summary { Summary }
 import ./views/switchboard { Switchboard }
 import ./views/toolbar { Toolbar }
@@ -16,6 +17,7 @@ import ./workspace
 table Lens | label: Str {
   streams | "Streams"
   switchboard | "Switchboard"
+  staffing | "Staffing"
 }
 
 view Page() {
@@ -48,6 +50,7 @@ view Stage() {
           <Switchboard/>
           <Legend/>
         }
+        :staffing => <Staffing/>
       }
     </tabs.Panel>
   </main>

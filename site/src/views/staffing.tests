@@ -1,0 +1,27 @@
+import test_tabs { css, open_tab, role }
+import ./browsing { open_example }
+
+with test_tabs
+
+test "the table has each team's estimate, with the most hours first" {
+  tab = open_tab("/")
+  tab.click(role(:tab, "Staffing"))
+  expect tab.texts(css("td button"))[..3] == ["Tech support", "Sales", "Billing"]
+  expect tab.texts(css("tr:has(strong.danger) td"))
+    == ["Billing", "2,951", "161", "2,614", "348.6", "11.6", "9"]
+}
+
+test "a trapped team has no estimate in the table or in its download" {
+  tab = open_tab("/")
+  open_example(tab, "The City Hall runaround")
+  tab.click(role(:tab, "Staffing"))
+  expect tab.texts(css("td .badge")) == ["Trap", "Trap", "Trap"]
+  tab.click("Download CSV")
+  expect tab.downloads()[0].body.starts_with("\u{feff}")
+  text = tab.downloads()[0].text().replace("\"", "")
+  expect text.lines()[..3] == [
+    "Team,Callers,Repeats,Answered,Hours,Needs,Has",
+    "Front desk,1400.00,0.00,1400.00,140.00,4.67,5.00",
+    "Permits,Trap,Trap,Trap,Trap,Trap,4.00",
+  ]
+}
