@@ -1,6 +1,9 @@
+import widgets/shortcuts
 import widgets/tabs
 import widgets/tooltips
+import ./commands
 import ./dialogs/dialogs { OpenDialog }
+import ./lens { Lens }
 import ./views/editor { Editor }
 import ./views/explorer { Explorer, Legend }
 import ./views/origin_lists { OriginLists }
@@ -14,14 +17,13 @@ import ./views/trap_alerts { TrapAlerts }
 import ./views/what_if { WhatIf }
 import ./workspace
 
-table Lens | label: Str {
-  streams | "Streams"
-  switchboard | "Switchboard"
-  staffing | "Staffing"
-}
-
 view Page() {
-  <div class="app">
+  var listener = shortcuts.Listener()
+
+  <div
+    class="app"
+    on.keydown={if @listener.press(event, commands.all) is some(chosen) { commands.run(chosen) }}
+  >
     <Toolbar class="toolbar"/>
     <Roster class="roster"/>
     <Stage/>
@@ -33,18 +35,24 @@ view Page() {
 }
 
 view Stage() {
-  var lens = Lens.streams
-
   <main>
     if workspace.is_save_unreadable {
-      <p class="alert warning">"The plan saved in this browser couldn't be read, so this is the example."</p>
+      <p class="alert warning">
+        "The plan saved in this browser couldn't be read, so this is the example."
+      </p>
     }
     <TrapAlerts/>
-    <tabs.Tabs id="lens" aria-label="Views" items={Lens.all} selected={@lens} on.select={@lens = value}>
+    <tabs.Tabs
+      id="lens"
+      aria-label="Views"
+      items={Lens.all}
+      selected={lens.current}
+      on.select={lens.choose(value)}
+    >
       view label(choice) { {choice.label} }
     </tabs.Tabs>
     <tabs.Panel id="lens" class="panel">
-      match @lens {
+      match lens.current {
         :streams => <CenteredStep at={workspace.center}/>
         :switchboard => {
           <Switchboard/>

@@ -8,6 +8,8 @@ pub type Modal =
   | route(at: Size, exit: Size)
   | settings
   | open_plan
+  | find_step
+  | help
 
 var requested: Modal? = none
 var requested_at = 0

@@ -1,5 +1,6 @@
 // Where the centered team's work originates, however many steps away that is.
 import ../rules/origins { Origin, Origins }
+import ../lens
 import ../wording
 import ../workspace
 
@@ -43,11 +44,7 @@ view Bars(title: Str, team: Size, rows: [Origin], ...div) {
     <h4 class="eyebrow">{title}</h4>
     for origin in rows {
       part = origin.callers / @callers
-      <button
-        class="plain"
-        class.own={origin.step == team}
-        on.click={workspace.center_on(origin.step)}
-      >
+      <button class="plain" class.own={origin.step == team} on.click={lens.go_to(origin.step)}>
         <span class="name clipped">{workspace.name_of(origin.step)}</span>
         <span class="bar" style.width="{part * 100.0}%"></span>
         <b>{wording.hours(origin.hours)}</b>

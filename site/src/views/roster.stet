@@ -2,6 +2,7 @@
 import ../rules/forecast { Workload }
 import ../rules/plan { Kind, Step, Team }
 import ../rules/ripples
+import ../lens
 import ../wording
 import ../workspace
 import ./kind_icon { KindIcon }
@@ -43,7 +44,7 @@ view Pick(at: Size, children: view(), ...button) {
   <button
     class="plain pick"
     aria-current={if at == workspace.center { "true" } else { "false" }}
-    on.click={workspace.center_on(at)}
+    on.click={lens.go_to(at)}
     ...
   >
     children()

@@ -6,6 +6,7 @@ import icons { Icon }
 import extra/data_table
 import ../rules/forecast { Forecast }
 import ../rules/plan { Plan }
+import ../lens
 import ../wording
 import ../workspace
 
@@ -78,7 +79,7 @@ fn team_rows(plan: Plan, forecast: Forecast) -> List<TeamRow> {
 
 view Cell(row: TeamRow, field: Text) {
   match field {
-    "team" => <button class="link" on.click={workspace.center_on(row.at)}>{row.team}</button>
+    "team" => <button class="link" on.click={lens.go_to(row.at)}>{row.team}</button>
     "callers" => <Figure text={row.callers.map(wording.count)}/>
     "repeats" => <Figure text={row.repeats.map(wording.count)}/>
     "answered" => <Figure text={row.answered.map(wording.count)}/>

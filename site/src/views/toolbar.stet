@@ -10,27 +10,23 @@ pub view Toolbar(...header) {
   live is_full = workspace.plan.steps.size >= max_steps
 
   <header ...>
-    <img src="/icon.svg" alt="" width="30" height="30"/>
+    <img class="wide-only" src="/icon.svg" alt="" width="30" height="30"/>
     <h1>"Where the Calls End Up"</h1>
     <PlanMenu/>
-    <button
-      class="ghost icon"
-      aria-label="Undo"
-      data-tip="Undo"
+    <Tool label="Find a step" icon={icons.search} on.click={modal.open(:find_step)}/>
+    <Tool
+      label="Undo"
+      icon={icons.undo_2}
       disabled={not workspace.can_undo}
       on.click={workspace.step_back()}
-    >
-      <Icon name={icons.undo_2}/>
-    </button>
-    <button
-      class="ghost icon"
-      aria-label="Redo"
-      data-tip="Redo"
+    />
+    <Tool
+      label="Redo"
+      icon={icons.redo_2}
       disabled={not workspace.can_redo}
       on.click={workspace.step_forward()}
-    >
-      <Icon name={icons.redo_2}/>
-    </button>
+    />
+    <Tool label="How it works" icon={icons.info} on.click={modal.open(:help)}/>
     <button aria-label="Add a step" disabled={@is_full} on.click={modal.open(:new_step)}>
       <Icon name={icons.plus}/>
       <span class="wide-only">
@@ -38,6 +34,10 @@ pub view Toolbar(...header) {
       </span>
     </button>
   </header>
+}
+
+view Tool(label: Str, icon: icons.Drawing, ...button) {
+  <button class="ghost icon" aria-label={label} data-tip={label} ...><Icon name={icon}/></button>
 }
 
 view PlanMenu() {

@@ -1,5 +1,6 @@
 // Reports each loop that has no way out.
 import icons { Icon }
+import ../lens
 import ../wording
 import ../workspace
 
@@ -10,9 +11,7 @@ pub view TrapAlerts() {
         <Icon name={icons.triangle_alert}/>
         <strong>"Trap: a loop with no way out"</strong>
         for step in trap.steps {
-          <button class="small" on.click={workspace.center_on(step)}>
-            {workspace.name_of(step)}
-          </button>
+          <button class="small" on.click={lens.go_to(step)}>{workspace.name_of(step)}</button>
         }
       </p>
       <p>

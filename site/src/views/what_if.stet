@@ -3,6 +3,7 @@ import icons { Icon }
 import ../rules/plan { Role }
 import ../rules/ripples { Shift }
 import ../rules/study { Study }
+import ../lens
 import ../wording
 import ../workspace
 
@@ -36,7 +37,7 @@ pub view WhatIf(...section) {
     </ul>
     <div class="ripples">
       for ripple in @affected {
-        <button class="plain" on.click={workspace.center_on(ripple.team)}>
+        <button class="plain" on.click={lens.go_to(ripple.team)}>
           <ShiftBadge shift={ripple.shift}/>
           <strong class="clipped">{workspace.name_of(ripple.team)}</strong>
           <small class="muted">

@@ -1,0 +1,21 @@
+// The keyboard shortcuts.
+import widgets/shortcuts { Command }
+import ./modal { Modal }
+import ./workspace
+
+pub type Action = undo | redo | open(Modal)
+
+pub const all: List<Command<Action>> = [
+  Command { id: :open(:find_step), label: "Find a step", keys: "mod+k" },
+  Command { id: :undo, label: "Undo", keys: "mod+z" },
+  Command { id: :redo, label: "Redo", keys: "mod+shift+z" },
+  Command { id: :open(:help), label: "How it works", keys: "?" },
+]
+
+pub fn run(chosen: Action) {
+  match chosen {
+    :undo => workspace.step_back()
+    :redo => workspace.step_forward()
+    :open(dialog) => modal.open(dialog)
+  }
+}

@@ -1,0 +1,29 @@
+import test_tabs { css, open_tab, role }
+import ./views/browsing { centered }
+
+with test_tabs
+
+test "the keys undo and redo a drag, and the next move starts a new one" {
+  tab = open_tab("/")
+  tab.type("Slide the share to Resolved", "40")
+  tab.press("ctrl+z")
+  expect tab.value("Share to Resolved") == "70.0"
+  tab.press("ctrl+shift+z")
+  tab.type("Slide the share to Resolved", "10")
+  tab.press("ctrl+z")
+  expect tab.value("Share to Resolved") == "40.0"
+}
+
+test "a step is found by typing part of its name" {
+  tab = open_tab("/")
+  tab.press("ctrl+k")
+  tab.type(css("dialog input"), "cancel")
+  tab.press("enter")
+  expect centered(tab) == "Cancellations" and tab.count(css("dialog")) == 0
+}
+
+test "a question mark opens the help" {
+  tab = open_tab("/")
+  tab.press("?")
+  expect tab.is_visible(role(:heading, "How it works"))
+}
