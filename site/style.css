@@ -6,6 +6,7 @@
   --font-size: 14px;
   --font-heading: "Iowan Old Style", Charter, "Palatino Linotype", Georgia, serif;
   font-variant-numeric: tabular-nums;
+  overflow-wrap: break-word;
 }
 
 .eyebrow {

@@ -12,8 +12,8 @@ fn rounded(figure: F64, places: Int) -> Text {
 
 pub fn count(figure: F64) -> Text { rounded(figure, 0) }
 
-pub fn calls(figure: F64?) -> Text {
-  counted = count(figure else return "endless calls")
+pub fn calls(figure: F64) -> Text {
+  counted = count(figure)
   if counted is "1" | "<1" { "{counted} call" } else { "{counted} calls" }
 }
 

@@ -55,7 +55,7 @@ pub view OpenPlan() {
     <div class="stack">
       <h2>"Open a plan"</h2>
       <p class="muted">
-        "This replaces {workspace.plan.title}. Undo brings it back until you close the page, or you can "
+        "This replaces {workspace.plan.title}. Undo brings it back until you leave or reload the page, or you can "
         <button class="link" on.click={plan_files.download()}>"download it first"</button>
         "."
       </p>
@@ -71,7 +71,7 @@ pub view OpenPlan() {
       />
       <Choice
         name="The City Hall runaround"
-        detail="Three offices pass callers round forever. Give them a way out."
+        detail="Three offices pass callers round forever. Let them out."
         on.click={open(Study(examples.runaround()))}
       />
       <uploads.DropZone class="empty drop" on.files={open_file(value)}>
@@ -85,7 +85,7 @@ pub view OpenPlan() {
           "{name} wasn't opened. It isn't a plan from this page, or it's been edited so that it breaks a rule."
         </p>
       }
-      <div class="row"><button on.click={modal.close()}>"Cancel"</button></div>
+      <div class="row"><button class="end" on.click={modal.close()}>"Cancel"</button></div>
     </div>
   </dialog.Dialog>
 }

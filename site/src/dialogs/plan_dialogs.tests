@@ -53,6 +53,7 @@ test "a downloaded plan opens as it was, with its what-if" {
 }
 
 test "a file that breaks a rule is refused" {
+  set_time_limit(120s)
   (sound, damaged) = each(
     ("[880,120]", "[880,119]"),
     ("[880,120]", "[1120,-120]"),

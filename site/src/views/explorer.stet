@@ -23,7 +23,13 @@ pub view Explorer(at: Size) {
     >
       <KindIcon kind={@step.kind()}/>
       <strong>{@step.name}</strong>
-      <small>{wording.calls(workspace.forecast.calls_at(at))}</small>
+      <small>
+        if workspace.forecast.calls_at(at) is some(calls) {
+          {wording.calls(calls)}
+        } else {
+          "In a trap"
+        }
+      </small>
     </div>
     <Side direction={:outgoing} flows={@outgoing}/>
   </div>
@@ -96,7 +102,7 @@ view StreamCard(stream: Stream, direction: Direction, height: F64) {
   >
     <strong class="clipped">{@name}</strong>
     <b>
-      if stream.calls is some(calls) { {wording.count(calls)} } else { "∞" }
+      if stream.calls is some(calls) { {wording.count(calls)} } else { "Trap" }
     </b>
     <small class="clipped">{@detail}</small>
   </button>

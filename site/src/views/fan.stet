@@ -6,15 +6,16 @@ pub const trunk = 150.0
 pub const card_gap = 6.0
 
 const least_card_height = 48.0
-const endless_thickness = 14.0
+
+// Streams that go round a trap have no count, so they're drawn to dwarf those that have one.
+const endless_trunk = 120.0
 
 // `card_y` and `hub_y` are the middles of the ribbon's ends, measured from the middle of the fan.
 pub data Ribbon { thickness: F64, card_height: F64, card_y: F64, hub_y: F64 }
 
 // A volume of none is an endless one.
 pub fn lay_out(volumes: [F64?]) -> List<Ribbon> {
-  total = volumes.sum(volume => volume else 0.0)
-  thicknesses = volumes.map(volume => thickness_of(volume, total))
+  thicknesses = thicknesses_of(volumes)
   heights = thicknesses.map(thickness => max(thickness, least_card_height))
 
   var ribbons = List<Ribbon>()
@@ -36,9 +37,14 @@ pub fn lay_out(volumes: [F64?]) -> List<Ribbon> {
   ribbons
 }
 
-fn thickness_of(volume: F64?, total: F64) -> F64 {
-  calls = volume else return endless_thickness
-  if total == 0.0 { 0.0 } else { calls / total * trunk }
+fn thicknesses_of(volumes: [F64?]) -> List<F64> {
+  endless = volumes.count(volume => volume is none)
+  total = volumes.sum(volume => volume else 0.0)
+  room = if endless == 0 { trunk } else { trunk - endless_trunk }
+  volumes.map(volume => match volume {
+    none => endless_trunk / F64(endless)
+    some(calls) => if total == 0.0 { 0.0 } else { calls / total * room }
+  })
 }
 
 test "ribbons meet the hub edge to edge, each as thick as its part of the calls" {
@@ -48,4 +54,5 @@ test "ribbons meet the hub edge to edge, each as thick as its part of the calls"
   ]
 }
 
-expect lay_out([some(0.0), none]).map(ribbon => ribbon.thickness) == [0.0, endless_thickness]
+expect thicknesses_of([some(0.0), none]) == [0.0, 120.0]
+expect thicknesses_of([none, some(9.0), none]) == [60.0, 30.0, 60.0]

@@ -12,8 +12,8 @@ header { display: flex; align-items: center; justify-content: space-between }
 
 p { grid-column: 1 / 3; margin: 0 }
 input[type="range"] { grid-column: 1; width: 100%; --ring: var(--stream) }
-.input { min-height: 0; padding-block: 0 }
-.input input { min-width: 0; min-height: 0; height: 1.7rem; padding-block: 0; text-align: end }
+.input { min-height: 0; padding: 0 0.45rem 0 0; gap: 0 }
+.input input { min-width: 0; min-height: 0; height: 1.7rem; padding: 0 0.2rem; text-align: end }
 button { color: var(--muted-foreground) }
 .pin[aria-pressed="true"] { color: var(--primary-text) }
 .pin[aria-pressed="true"] :global(svg) { fill: currentColor }

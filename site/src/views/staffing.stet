@@ -26,12 +26,12 @@ pub TeamRow is fields.Fields
 
 const columns = [
   data_table.column("team", "Team"),
-  data_table.column("callers", "Callers"),
-  data_table.column("repeats", "Repeats"),
-  data_table.column("answered", "Answered"),
-  data_table.column("hours", "Hours"),
-  data_table.column("needs", "Needs"),
-  data_table.column("staff", "Has"),
+  data_table.column("callers", "Callers", width: 84),
+  data_table.column("repeats", "Repeats", width: 92),
+  data_table.column("answered", "Answered", width: 100),
+  data_table.column("hours", "Hours", width: 84),
+  data_table.column("needs", "Needs", width: 80),
+  data_table.column("staff", "Has", width: 64),
 ]
 
 pub view Staffing() {

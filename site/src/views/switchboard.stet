@@ -9,7 +9,7 @@ import ./kind_icon { KindIcon }
 
 const row_height = 40.0
 const thickest_cord = 30.0
-const thinnest_cord = 1.0
+const thinnest_cord = 1.5
 const endless_cord = 6.0
 
 pub view Switchboard() {
@@ -51,7 +51,7 @@ view Jack(at: Size) {
     <KindIcon kind={workspace.plan.steps[at].kind()}/>
     <strong class="clipped">{workspace.name_of(at)}</strong>
     <span>
-      if @calls is some(calls) { {wording.count(calls)} } else { "∞" }
+      if @calls is some(calls) { {wording.count(calls)} } else { "Trap" }
     </span>
   </button>
 }
@@ -89,7 +89,7 @@ fn cord_path(from: Size, to: Size, rows: Size) -> Text {
     return "M0 {start + 8.0} C22 {start + 20.0} 22 {start - 20.0} 0 {start - 8.0}"
   }
 
-  reach = 15.0 + 115.0 * F64((Int(to) - from).abs()) / F64(rows)
+  reach = 130.0 * (F64((Int(to) - from).abs()) / F64(rows)).sqrt()
   "M0 {start} C{reach} {start} {reach} {end} 0 {end}"
 }
 

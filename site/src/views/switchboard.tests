@@ -9,7 +9,8 @@ test "the board has every step, and lights the cords of the one that's picked" {
   tab.click(role(:tab, "Switchboard"))
   expect tab.texts(css(".jack strong"))[1..6]
     == ["Main menu", "Front desk", "Permits", "Zoning", "Records"]
-  expect tab.texts(css(".jack span")) == ["2,000", "2,000", "1,400", "∞", "∞", "∞", "200", "1,260"]
+  expect tab.texts(css(".jack span"))
+    == ["2,000", "2,000", "1,400", "Trap", "Trap", "Trap", "200", "1,260"]
   expect tab.count(css(".upward .cord")) == 1 and tab.count(css(".downward .cord")) == 8
 
   tab.click(css(".jack strong", text: "Resolved"))

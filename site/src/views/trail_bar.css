@@ -14,7 +14,8 @@
 p { margin: 0 }
 ol { display: flex; flex-wrap: wrap; gap: 0.35rem; margin: 0 0 0.4rem; padding: 0; list-style: none }
 li { display: flex; align-items: center; gap: 0.35rem; margin: 0 }
-li button { border-radius: 1rem; font-weight: 400; white-space: normal; overflow-wrap: anywhere }
+li button { border-radius: 1rem; font-weight: 400 }
+.stop { max-width: 30cqw }
 li b, .leg { white-space: nowrap }
 li button[aria-current="step"] { background: var(--foreground); color: var(--background) }
 .leg { color: var(--muted-foreground) }

@@ -27,7 +27,7 @@ pub view TrailBar() {
                 aria-current={if i == @trail.focus { "step" } else { "false" }}
                 on.click={workspace.move_to_stop(i)}
               >
-                <span class="stop">{workspace.name_of(step)}</span>
+                <span class="stop clipped">{workspace.name_of(step)}</span>
                 if @counts is some(counts) { <b>{wording.count(counts[i])}</b> }
               </button>
             </li>

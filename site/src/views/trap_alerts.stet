@@ -11,7 +11,9 @@ pub view TrapAlerts() {
         <Icon name={icons.triangle_alert}/>
         <strong>"Trap: a loop with no way out"</strong>
         for step in trap.steps {
-          <button class="small" on.click={lens.go_to(step)}>{workspace.name_of(step)}</button>
+          <button class="small" on.click={lens.go_to(step)}>
+            <span class="clipped">{workspace.name_of(step)}</span>
+          </button>
         }
       </p>
       <p>

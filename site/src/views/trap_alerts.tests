@@ -14,7 +14,7 @@ test "closing a loop's last way out reports a trap, and the smallest opening end
   expect tab.texts(css("nav .hours")).count(hours => hours == "Trap") == 2
   expect tab.texts(css("nav .total b")) == ["No estimate"] and figures(tab).is_empty()
   expect tab.texts(css(".overall .shift")) == ["Estimate lost"]
-  expect tab.texts(css(".side-outgoing b")) == ["0", "∞", "0"]
+  expect tab.texts(css(".side-outgoing b")) == ["0", "Trap", "0"]
   follow_out(tab, "Billing")
   expect tab.is_visible("This route starts in a trap, so its calls can't be counted.")
 

@@ -17,11 +17,19 @@ pub view WhatIf(...section) {
 
   <section aria-label="What if" ...>
     <header>
-      <h2><Icon name={icons.flask_conical}/>"What if"</h2>
+      <h2><Icon name={icons.flask_conical} class="wide-only"/>"What if"</h2>
       if @overall is some(shift) {
-        <p class="overall">"All teams " <ShiftBadge shift={shift}/></p>
+        <p class="overall">
+          <span class="wide-only">"All teams "</span><ShiftBadge shift={shift}/>
+        </p>
       }
-      <button class="small end" on.click={workspace.put_back()}>"Put back"</button>
+      <button
+        class="small end"
+        data-tip="Return to the numbers from before these changes"
+        on.click={workspace.put_back()}
+      >
+        "Put back"
+      </button>
       <button
         class="small primary"
         data-tip="Compare later changes with these numbers"

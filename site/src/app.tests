@@ -1,0 +1,69 @@
+import json
+import test_tabs { css, open_tab, role }
+import ./rules/plan { Step, max_steps }
+import ./rules/sketch { ending, line, plan_of, team }
+import ./rules/study { Study }
+import ./views/browsing { enter, follow_in }
+
+with test_tabs
+
+test "every view fits a phone, a tablet and a laptop" {
+  set_time_limit(120s)
+  tab = open_tab("/")
+  follow_in(tab, "Tech support")
+  enter(tab, "Share to Billing", "30")
+  tab.click("Rename or remove")
+  enter(tab, "Name", "W".repeat(60))
+  for width in [360, 820, 1200] {
+    tab.resize(width, 800)
+    for choice in Lens.all {
+      tab.click(role(:tab, choice.label))
+      for area in ["html", "main", "aside", "nav.roster"] {
+        expect not tab.overflows_horizontally(css(area))
+      }
+    }
+  }
+}
+
+test "a slider is dragged with the pointer, and one Undo takes it back" {
+  tab = open_tab("/")
+  tab.resize(1280, 800)
+  slider = "Slide the share to Resolved"
+  box = tab.bounding_box(slider)
+  tab.point_at(slider, box.width / 2.0, box.height / 2.0)
+  tab.pointer_down()
+  tab.point_at(slider, box.width - 1.0, box.height / 2.0)
+  expect tab.value("Share to Complaints") == "0.0"
+  tab.point_at(slider, 1.0, box.height / 2.0)
+  tab.pointer_up()
+  expect tab.value("Share to Complaints") == "26.7"
+  tab.click("Undo")
+  expect tab.value("Share to Complaints") == "8.0" and tab.is_disabled("Undo")
+}
+
+// Every team passes calls to four others, all over the plan.
+fn largest_study() -> Study {
+  teams = max_steps - 2
+  var steps: List<Step> = [line(1000, 2), ending()]
+  for i in 0..teams {
+    onward: List<(Int, Size)> =
+      [1, 7, 19, 41].map(stride => (20, Size(2 + (i * stride + 1) % teams)))
+    steps.push(team("Team {i}", 6.0, onward + [(20, 1)]))
+  }
+
+  Study(plan_of(steps))
+}
+
+test "the largest plan is worked out, and takes no more steps" {
+  tab = open_tab("/")
+  tab.store(:local, "study", json.encode(largest_study()))
+  tab.reload()
+
+  // A fifth of the calls end at each team, so each caller is handled five times.
+  expect tab.texts(css("nav .total b")) == ["500.0 h"] and tab.is_disabled("Add a step")
+}
+
+test "nothing that's done at random breaks the page" {
+  set_time_limit(120s)
+  open_tab("/").run_random_steps(120)
+}
