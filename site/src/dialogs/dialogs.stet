@@ -1,7 +1,5 @@
-import widgets/shortcuts
-import ../lens
 import ../modal
-import ../workspace
+import ./find_step { FindStep }
 import ./help { Help }
 import ./plan_dialogs { OpenPlan, PlanSettings }
 import ./route_dialogs { EditRoute, NewRoute }
@@ -20,13 +18,4 @@ pub view OpenDialog() {
     :find_step => <FindStep/>
     :help => <Help/>
   }
-}
-
-view FindStep() {
-  live steps = List.filled_by(workspace.plan.steps.size, at => shortcuts.Command {
-    id: at,
-    label: workspace.name_of(at),
-  })
-
-  <shortcuts.Palette commands={@steps} on.run={lens.go_to(value)} on.close={modal.close()}/>
 }
