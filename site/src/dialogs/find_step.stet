@@ -9,7 +9,9 @@ import ../workspace
 
 pub view FindStep() {
   var query = ""
-  live steps = [Kind.team, Kind.menu, Kind.line, Kind.ending].flat_map(kind => workspace.plan.positions_of(kind))
+  live steps = [Kind.team, Kind.menu, Kind.line, Kind.ending].flat_map(
+    kind => workspace.plan.positions_of(kind)
+  )
   live matches = @steps.filter(at => text_search.contains(workspace.name_of(at), @query))
 
   fn pick(at: Size) {
@@ -18,9 +20,20 @@ pub view FindStep() {
   }
 
   <dialog.Dialog class="palette" aria-label="Find a step" on.close={modal.close()}>
-    <combobox.Combobox aria-label="Step's name" placeholder="Find a team, menu, line or ending" mode={:always_open} text={@query} options={@matches} no_options="No step has that in its name." on.input={@query = value} on.pick={pick(value)}>
+    <combobox.Combobox
+      aria-label="Step's name"
+      placeholder="Find a team, menu, line or ending"
+      mode={:always_open}
+      text={@query}
+      options={@matches}
+      no_options="No step has that in its name."
+      on.input={@query = value}
+      on.pick={pick(value)}
+    >
       view row(at) {
-        <span class="row"><KindIcon kind={workspace.plan.steps[at].kind()}/>{workspace.name_of(at)}</span>
+        <span class="row">
+          <KindIcon kind={workspace.plan.steps[at].kind()}/>{workspace.name_of(at)}
+        </span>
       }
     </combobox.Combobox>
   </dialog.Dialog>

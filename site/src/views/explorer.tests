@@ -37,3 +37,14 @@ test "a line shows its new callers apart from those who dial again" {
   expect tab.texts(css(".side-incoming strong")) == ["Billing", "New callers"]
   expect tab.texts(css(".side-incoming b")) == ["311", "12,000"]
 }
+
+test "a ribbon is as thick as its part of the step's calls" {
+  tab = open_tab("/")
+  center(tab, "Engineers")
+
+  // Of 150 pixels, 88% go to Resolved and 12% to Billing.
+  for (passage, thickness) in [("finish", " v132"), ("transfer", " v18")] {
+    path = tab.attribute(css(".side-outgoing .passage-{passage} .band"), "d") else ""
+    expect path.contains(thickness)
+  }
+}

@@ -46,7 +46,7 @@ view Bars(title: Str, team: Size, rows: [Origin], ...div) {
       part = origin.callers / @callers
       <button class="plain" class.own={origin.step == team} on.click={lens.go_to(origin.step)}>
         <span class="name clipped">{workspace.name_of(origin.step)}</span>
-        <span class="bar" style.width="{part * 100.0}%"></span>
+        <span class="bar" style.width="{origin.callers / rows[0].callers * 100.0}%"></span>
         <b>{wording.hours(origin.hours)}</b>
         <small class="muted">{wording.percent(part)}</small>
       </button>

@@ -18,7 +18,7 @@ pub view Roster(...nav) {
         if step.role is :team(team) { <TeamRow at={at} name={step.name} team={team}/> }
       }
       if workspace.plan.positions_of(:team).is_empty() {
-        <p class="muted">"There are no teams yet. Add one, and then give a menu a route to it."</p>
+        <p class="muted">"There are no teams yet. Use “Add a step” to put one behind a menu."</p>
       } else {
         <p class="total">
           "All teams"

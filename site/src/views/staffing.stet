@@ -26,18 +26,17 @@ pub TeamRow is fields.Fields
 
 const columns = [
   data_table.column("team", "Team"),
-  data_table.column("callers", "Callers", width: 84),
-  data_table.column("repeats", "Repeats", width: 92),
-  data_table.column("answered", "Answered", width: 100),
-  data_table.column("hours", "Hours", width: 84),
-  data_table.column("needs", "Needs", width: 80),
-  data_table.column("staff", "Has", width: 64),
+  data_table.column("callers", "Callers"),
+  data_table.column("repeats", "Repeats"),
+  data_table.column("answered", "Answered"),
+  data_table.column("hours", "Hours"),
+  data_table.column("needs", "Needs"),
+  data_table.column("staff", "Has"),
 ]
 
 pub view Staffing() {
   live rows = team_rows(workspace.plan, workspace.forecast)
-  live table =
-    data_table.table(@rows, row => "{row.at}", columns, default_sort: "-hours", is_paged: false)
+  live table = data_table.table(@rows, row => "{row.at}", columns, default_sort: "-hours")
 
   <div class="row">
     <span class="muted">"Each team's week, and how many people it needs and has."</span>
@@ -45,13 +44,8 @@ pub view Staffing() {
       <Icon name={icons.download}/>"Download CSV"
     </button>
   </div>
-  <data_table.Table
-    table={@table}
-    label="Staffing"
-    empty="There are no teams yet."
-    cell={Cell}
-    style.max-height="70vh"
-  />
+  <data_table.Table table={@table} label="Staffing" empty="There are no teams yet." cell={Cell}/>
+  if @rows.size > @table.page.size { <data_table.Footer table={@table}/> }
   <small class="muted">
     "Answered calls are the callers and their repeat visits, less those that overflow. The people needed are the hours divided by {wording.entered(workspace.plan.hours_per_person)}, which is in the plan's settings. That's an average, with no allowance for peaks or for a target waiting time."
   </small>

@@ -25,3 +25,18 @@ test "a trapped team has no estimate in the table or in its download" {
     "Permits,Trap,Trap,Trap,Trap,Trap,4.00",
   ]
 }
+
+test "no column is cut off in the narrowest window that has three panels" {
+  tab = open_tab("/")
+  tab.resize(1200, 700)
+  tab.click(role(:tab, "Staffing"))
+  (last, stage) = (tab.bounding_box(css("th", text: "Has")), tab.bounding_box(css("main")))
+  expect last.x + last.width <= stage.x + stage.width
+}
+
+test "picking a team in the table shows its streams" {
+  tab = open_tab("/")
+  tab.click(role(:tab, "Staffing"))
+  tab.click(css("td button", text: "Sales"))
+  expect browsing.centered(tab) == "Sales"
+}
