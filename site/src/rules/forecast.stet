@@ -37,6 +37,11 @@ pub fn Forecast.of(plan: Plan) -> Forecast {
     }
   }
 
+  // This ties the figures that are shown to the proof about repeat visits in traffic.stet.
+  claim every at, outcome in result.outcomes {
+    if outcome.traffic is some(counted) { identical(counted, traffic.at_step(plan, at)) }
+  }
+
   loops = traps.find(plan)
   outcomes = List.filled_by(plan.steps.size, at => if loops.any(steps => steps.has(at)) {
     Outcome {}

@@ -47,6 +47,7 @@ pub fn Split.redirect(edit self, moved: fn(Size) -> Size) {
 pub fn Split.set_share(edit self, at: Size, share: Share, pinned: [Size]) -> Bool {
   require at < @routes.size
   claim @routes == old @routes
+  claim if pinned.is_empty() and @routes.size > 1 { result }
   claim if result { @shares[at] == share } else { identical(self, old self) }
   claim every i in 0..@shares.size {
     if i != at and pinned.has(i) { @shares[i] == old @shares[i] }

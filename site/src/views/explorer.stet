@@ -116,7 +116,7 @@ fn describe(stream: Stream) -> Text {
 // This has the card on the left. The style sheet mirrors it for the outgoing side.
 view Band(ribbon: Ribbon, ...g) {
   (card, hub, half) = (ribbon.card_y, ribbon.hub_y, ribbon.thickness / 2.0)
-  <g class.dry={ribbon.thickness == 0.0} ...>
+  <g role="presentation" class.dry={ribbon.thickness == 0.0} ...>
     <path
       class="band"
       d="M0 {card - half} C50 {card - half} 50 {hub - half} 100 {hub - half} v{ribbon.thickness} C50 {hub + half} 50 {card + half} 0 {card + half}"

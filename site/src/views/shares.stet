@@ -64,7 +64,7 @@ pub view Shares(at: Size, exits: Split) {
     for exit, stream in @flows key exit {
       <ShareRow
         stream={stream}
-        is_pinned={@pins.has(exit)}
+        is_pinned={@pins.has(stream.link.exit)}
         is_only={@flows.size == 1}
         on.slide={slide(exit, value)}
         on.release={@drag = none}
