@@ -15,8 +15,12 @@ pub fn Odds.add(edit self, other: Odds, weight: F64) {
   @miss += other.miss * weight
 }
 
-// Where one step's calls go. `next` has a chance for each step, and the rest are `settled`.
-pub type Row { next: List<F64>, settled: Odds }
+// Where one step's calls go. `next` has a chance for each step, and the rest are `settled`. If
+// they're all settled, `next` is empty.
+type Row { next: List<F64> = [], settled: Odds = Odds {} }
+
+const certain_hit = Row { settled: Odds { hit: 1.0 } }
+const certain_miss = Row { settled: Odds { miss: 1.0 } }
 
 pub fn of_reaching(plan: Plan, goal: Size) -> List<Odds> { solve(rows_toward(plan, goal)) }
 
@@ -24,27 +28,21 @@ pub fn of_reaching(plan: Plan, goal: Size) -> List<Odds> { solve(rows_toward(pla
 pub fn of_reaching_before(plan: Plan, goal: Size, rivals: [Size]) -> List<Odds> {
   var rows = rows_toward(plan, goal)
   for rival in rivals {
-    if rival != goal { rows[rival] = settled_row(rows.size, Odds { miss: 1.0 }) }
+    if rival != goal { rows[rival] = certain_miss }
   }
 
   solve(rows)
 }
 
 // A call is followed only until it first reaches the goal, so it can't be counted there twice.
-pub fn rows_toward(plan: Plan, goal: Size) -> List<Row> {
+fn rows_toward(plan: Plan, goal: Size) -> List<Row> {
   count = plan.steps.size
-  List.filled_by(count, at => if at == goal {
-    settled_row(count, Odds { hit: 1.0 })
-  } else {
-    row_of(plan.steps[at], count)
-  })
+  List.filled_by(count, at => if at == goal { certain_hit } else { row_of(plan.steps[at], count) })
 }
 
-fn settled_row(count: Size, settled: Odds) -> Row { Row { next: List.filled(count, 0.0), settled } }
-
 fn row_of(step: Step, count: Size) -> Row {
-  split = step.exits else return settled_row(count, Odds { miss: 1.0 })
-  var row = settled_row(count, Odds {})
+  split = step.exits else return certain_miss
+  var row = Row { next: List.filled(count, 0.0) }
   for exit, route in split.routes { row.next[route.to] += F64(split.shares[exit]) / F64(whole) }
 
   row
@@ -84,7 +82,7 @@ fn Row.skip_own_loop(edit self) {
 
 // Drops the last column, and sends its calls directly to wherever that step's row sends them.
 fn Row.fold_in(edit self, last: Row) {
-  weight = @next.pop() else panic("a row has a column for each step that's left")
+  weight = @next.pop() else return
   if weight == 0.0 { return }
   for to, chance in last.next { @next[to] += weight * chance }
   @settled.add(last.settled, weight)
