@@ -41,3 +41,13 @@ test "a pin doesn't pass to another route when its own is removed" {
   tab.click("Remove route")
   expect tab.count(css(".pin[aria-pressed=true]")) == 0
 }
+
+test "a new trail can be followed after the old one has lost a route" {
+  tab = open_tab("/")
+  follow_in(tab, "Engineers")
+  tab.click("Edit the route to Billing")
+  tab.type("Goes to", "Sales")
+  tab.click("Save")
+  follow_in(tab, "Moving home")
+  expect tab.texts(css(".trail .stop")) == ["Moving home", "Engineers"]
+}

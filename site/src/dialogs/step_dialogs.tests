@@ -70,3 +70,16 @@ test "the last step in the plan can be removed while it's centered" {
   tab.click("Remove")
   expect centered(tab) == "Resolved" and figures(tab) == ["11,670", "0"]
 }
+
+test "steps that nothing leads to are removed without a question, until one is left" {
+  tab = open_tab("/")
+  browsing.open_example(tab, "Start from scratch")
+  center(tab, "Main number")
+  for _ in 0..3 {
+    for button in ["Rename or remove", "Remove step…", "Remove"] { tab.click(button) }
+  }
+
+  expect centered(tab) == "Hung up" and tab.is_visible("Nobody dials in")
+  tab.click("Rename or remove")
+  expect not tab.is_visible("Remove step…")
+}

@@ -22,3 +22,9 @@ test "a team may have no callers of its own, and a menu has no work to trace" {
   center(tab, "Main menu")
   expect tab.count(css(".headline, .origins")) == 0
 }
+
+test "a team that no other passes calls to owes all of its work to its own callers" {
+  tab = open_tab("/")
+  browsing.open_example(tab, "The City Hall runaround")
+  expect tab.texts(css(".headline")) == ["Every caller who gets here chose this team."]
+}

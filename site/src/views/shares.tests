@@ -73,3 +73,10 @@ test "an entry that's left for another step goes to the step that it was typed i
   center(tab, "Sales")
   expect tab.texts(css("nav .hours"))[..3] == ["174.3 h", "629.2 h", "352.7 h"]
 }
+
+test "each share that's typed is its own step to undo" {
+  tab = at_fault_menu()
+  for percent in ["84", "50"] { enter(tab, "Share to Tech support", percent) }
+  tab.click("Undo")
+  expect fault_shares(tab) == "84.0 11.0 3.5 1.5"
+}
