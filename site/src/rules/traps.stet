@@ -91,7 +91,6 @@ proof fn closed_loop_is_trapped(plan: Plan, onward: List<List<Size>>, walk: List
   claim is_trapped(plan, onward, walk[0])
 
   walks.search_stays_inside(plan, walk, walk[0], onward[walk[0]], onward[walk[0]].size)
-  prove passes_calls(plan, walk[0], walk[1])
   prove every i in 0..walk.size { onward[walk[i]].has(walk[0]) } by {
     walks.walk_stays_inside(plan, onward[walk[i]], walk, i)
   }
