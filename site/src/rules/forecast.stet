@@ -30,6 +30,13 @@ pub fn Forecast.of(plan: Plan) -> Forecast {
     }
   }
 
+  // A step whose calls can end is never reported as a trap.
+  claim every trap in result.traps {
+    every walk: List<Size> {
+      if leads_to_ending(plan, walk) { not trap.steps.has(walk[0]) }
+    }
+  }
+
   // A team whose calls can end never goes without an estimate.
   claim every walk: List<Size> {
     if leads_to_ending(plan, walk) and plan.steps[walk[0]].role is :team(_) {
