@@ -1,5 +1,6 @@
 // Compares the forecast with a slow model, which moves the calls along one step at a time.
 import ./forecast { Forecast }
+import ./random_plans { random_plan }
 import ./sketch { Wiring, is_close, wired_plan }
 
 // How many calls were at each step in all, and how many were still there when the model gave up.
@@ -43,8 +44,8 @@ test "calls and callers match the slow model" (wiring: Wiring) {
   }
 }
 
-test "every caller either ends their call once, or is caught in a trap" (wiring: Wiring) {
-  plan = wired_plan(wiring)
+test "every caller either ends their call once, or is caught in a trap" (seed: u64) {
+  plan = random_plan(seed)
   forecast = Forecast.of(plan)
   ended = plan.positions_of(:ending).filter_map(at => forecast.calls_at(at)).sum()
   expect is_close(ended + forecast.traps.sum(trap => trap.callers), F64(plan.new_callers()))
