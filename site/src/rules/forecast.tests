@@ -1,4 +1,7 @@
+import ./exact_model { Model }
+import ./examples
 import ./plan { Step, max_steps }
+import ./random_plans { random_plan }
 import ./sketch { ending, is_close, line, menu, plan_of, team }
 import ./split { Route, Split }
 
@@ -59,4 +62,54 @@ test "no caller is lost in the tightest loop that a plan can have" {
   expect is_close(forecast.calls_at(max_steps - 1), 1e8)
   expect is_close(traffic_of(forecast, 0).callers, 1e8)
   expect is_close(forecast.calls_at(0), 1e8 * 1000.0.powi(max_steps - 2))
+}
+
+fn expect_exact_figures(plan: Plan) {
+  (forecast, model) = (Forecast.of(plan), Model(plan))
+  calls = model.calls()
+  var total = 0.0
+  for at, outcome in forecast.outcomes {
+    if model.trapped.has(at) {
+      expect outcome == Outcome {}
+      continue
+    }
+
+    expect is_close(forecast.calls_at(at), calls[at])
+    expect is_close(outcome.traffic?.callers, model.callers(at))
+    hours = model.hours(at, calls[at]) else {
+      expect outcome.workload is none
+      continue
+    }
+
+    expect is_close(outcome.workload?.answered, model.answered(at, calls[at]))
+    expect is_close(forecast.hours_at(at), hours)
+    expect is_close(outcome.workload?.people, hours / plan.hours_per_person)
+    total += hours
+  }
+
+  if model.trapped.any(at => plan.steps[at].role is :team(_)) {
+    expect forecast.total_hours(plan) is none
+  } else {
+    expect is_close(forecast.total_hours(plan), total)
+  }
+}
+
+test "calls, callers, answered calls, hours and people match the exact model" (seed: u64) {
+  expect_exact_figures(random_plan(seed))
+}
+
+test "the examples' figures match the exact model" {
+  expect_exact_figures(each(examples.swamped_billing(), examples.runaround(), examples.starter()))
+}
+
+test "each trap is reported once, with its steps and the callers that it catches" (seed: u64) {
+  plan = random_plan(seed)
+  (forecast, model) = (Forecast.of(plan), Model(plan))
+  expect forecast.traps.flat_map(trap => trap.steps).sorted() == model.trapped
+
+  arriving = model.calls()
+  for trap in forecast.traps {
+    expect trap.steps.sorted() == exact_model.trap_around(plan, trap.steps[0])
+    expect is_close(trap.callers, trap.steps.sum(at => arriving[at]))
+  }
 }

@@ -35,9 +35,9 @@ pub fn plan_of(steps: [Step]) -> Plan {
   Plan.of("Test", steps) else panic("the test's plan isn't valid")
 }
 
-// Whether a figure is there, and is right to nine digits.
+// Whether a figure is there, and is right to nine digits, however small it is.
 pub fn is_close(figure: F64?, expected: F64) -> Bool {
-  figure is some(actual) and (actual - expected).abs() <= 1e-9 * max(1.0, expected.abs())
+  figure is some(actual) and (actual - expected).abs() <= 1e-9 * expected.abs()
 }
 
 // Where the exits of a menu and two teams lead, for a test to generate. With so few steps, loops
