@@ -1,3 +1,7 @@
+import random
+import ./exact_model { Model }
+import ./plan { Plan }
+import ./random_plans { draw_plan, draw_role, draw_shares }
 import ./sketch { Wiring, ending, exits, line, menu, plan_of, team, wired_plan }
 import ./split { Share }
 
@@ -38,4 +42,56 @@ test "every team whose hours change has a ripple" (wiring: Wiring, share: Share)
     change = (after.hours_at(affected) else -1.0) - (before.hours_at(affected) else -1.0)
     expect find(study, before, after).any(it => it.team == affected) == (change.abs() > 1e-6)
   }
+}
+
+// A what-if with up to three new numbers, and the steps that ended up different.
+fn random_what_if(seed: u64) -> (Study, List<Size>) {
+  var rng = random.new(seed)
+  plan = draw_plan(edit rng)
+  var study = Study(plan), touched = List<Size>()
+  for _ in 0..=rng.below(3) {
+    at: Size = rng.below(plan.steps.size)
+    touched.push(at)
+    study = if plan.steps[at].exits is some(split) and rng.chance(0.7) {
+      study.after(:set_exits(at, draw_shares(edit rng, split.routes)))
+    } else {
+      study.after(:set_role(at, draw_role(edit rng, plan.steps[at].kind())))
+    }
+  }
+
+  (study, touched.filter(at => study.plan.steps[at] != plan.steps[at]))
+}
+
+fn exact_hours(plan: Plan) -> List<F64?> {
+  model = Model(plan)
+  calls = model.calls()
+  List.filled_by(calls.size, at => model.hours(at, calls[at]))
+}
+
+fn expect_shift(shift: Shift?, before: F64?, after: F64?) {
+  match (before, after, shift) {
+    (none, none, _) => expect shift is none
+    (none, some(_), _) => expect shift == Shift.freed
+    (some(_), none, _) => expect shift == Shift.trapped
+    (some(was), some(now), some(:hours(more))) => {
+      expect now != was and (more > 0.0) == (now > was)
+      expect (more - (now - was)).abs() <= 1e-12 * max(was, now)
+    }
+
+    // Up to a billionth of a team's hours is taken for an error in rounding.
+    (some(was), some(now), _) => expect shift is none and (now - was).abs() <= 1.001e-9 * was
+  }
+}
+
+test "each shift has the size and distance of the exact model, with the nearest first" (seed: u64) {
+  (study, changed) = random_what_if(seed)
+  found = ripples_of(study)
+  (before, after) = (exact_hours(study.baseline), exact_hours(study.plan))
+  for at, distance in exact_model.distances([study.baseline, study.plan], changed) {
+    listed = found.filter(ripple => ripple.team == at)
+    expect listed.size <= 1 and listed.all(ripple => ripple.distance == distance)
+    expect_shift(listed.first()?.shift, before[at], after[at])
+  }
+
+  expect every i in 1..found.size { found[i - 1].distance <= found[i].distance }
 }
