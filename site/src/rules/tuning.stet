@@ -6,6 +6,19 @@ import ./split { Share, Split }
 // only route stays at 100%.
 pub fn set_and_pin(edit split: Split, edit pins: List<Size>, exit: Size, share: Share) {
   require exit < split.routes.size
+  claim split.routes == old split.routes
+  claim if split.routes.size > 1 { split.shares[exit] == share and pins.last() == exit }
+
+  // The shares that are still pinned keep their values.
+  claim every i in 0..split.shares.size {
+    if i != exit and pins.has(i) { split.shares[i] == old split.shares[i] }
+  }
+
+  // A pin is released only if all the older ones are.
+  spec others = (old pins).filter(pinned => pinned != exit)
+  claim if split.routes.size > 1 {
+    1 <= pins.size <= others.size + 1 and pins == others[others.size + 1 - pins.size..] + [exit]
+  }
 
   pins.retain(pinned => pinned != exit)
   while not split.set_share(exit, share, pins) {
