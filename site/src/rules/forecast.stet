@@ -44,6 +44,17 @@ pub fn Forecast.of(plan: Plan) -> Forecast {
     }
   }
 
+  // The steps in a trap have no count of calls and no estimate. Every other step has a count, and
+  // every other team has an estimate.
+  claim every at, outcome in result.outcomes {
+    if result.traps.any(trap => trap.steps.has(at)) {
+      outcome.traffic is none and outcome.workload is none
+    } else {
+      outcome.traffic is not none
+        and (outcome.workload is not none) == (plan.steps[at].role is :team(_))
+    }
+  }
+
   // This ties the figures that are shown to the proof about repeat visits in traffic.stet.
   claim every at, outcome in result.outcomes {
     if outcome.traffic is some(counted) { identical(counted, traffic.at_step(plan, at)) }
@@ -69,10 +80,39 @@ pub fn Forecast.hours_at(self, at: Size) -> F64? { @outcomes[at].workload?.hours
 
 // Returns none if a team is in a trap, since a total that left it out would look too low.
 pub fn Forecast.total_hours(self, plan: Plan) -> F64? {
+  require @outcomes.size == plan.steps.size
+  claim (result is none)
+    == any at, step in plan.steps { step.role is :team(_) and @outcomes[at].workload is none }
+
   var total = 0.0
   for at in plan.positions_of(:team) { total += try @hours_at(at) }
 
   total
+}
+
+// The figures that the page asks for are withheld for every step of a loop with no way out.
+pub proof fn closed_loop_has_no_figures(plan: Plan, walk: List<Size>) {
+  require is_closed_loop(plan, walk)
+  claim if Forecast.of(plan) returns forecast {
+    forecast.calls_at(walk[0]) is none and forecast.hours_at(walk[0]) is none
+  }
+
+  claim if Forecast.of(plan) returns forecast {
+    if plan.steps[walk[0]].role is :team(_) {
+      if forecast.total_hours(plan) returns total { total is none }
+    }
+  }
+}
+
+// The total for all teams is withheld while a team is in a trap, and at no other time.
+pub proof fn only_a_trapped_team_withholds_the_total(plan: Plan) {
+  claim if Forecast.of(plan) returns forecast {
+    if forecast.total_hours(plan) returns total {
+      (total is none) == any at, step in plan.steps {
+        step.role is :team(_) and forecast.traps.any(trap => trap.steps.has(at))
+      }
+    }
+  }
 }
 
 // The team that's shortest of people, among those that have an estimate.

@@ -72,6 +72,11 @@ pub fn Plan.of(title: Name, steps: [Step]) -> Plan? {
 pub fn Plan.new_callers(self) -> Int { @steps.sum(step => Int(step.new_callers())) }
 
 pub fn Plan.positions_of(self, kind: Kind) -> List<Size> {
+  claim every at in result { at < @steps.size and @steps[at].kind() == kind }
+  claim every at, step in @steps {
+    if step.kind() == kind { result.has(at) }
+  }
+
   var positions = List<Size>()
   for at, step in @steps {
     if step.kind() == kind { positions.push(at) }

@@ -34,6 +34,9 @@ fn is_start(plan: Plan, at: Size) -> Bool {
 pub data Stream { link: Link, passage: Passage, calls: F64? }
 
 pub fn Stream.along(link: Link, plan: Plan, forecast: Forecast) -> Stream {
+  require link.from < forecast.outcomes.size
+  claim (result.calls is none) == (link.share != 0 and forecast.outcomes[link.from].traffic is none)
+
   calls = if link.share == 0 {
     some(0.0)
   } else {

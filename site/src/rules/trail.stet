@@ -75,6 +75,8 @@ pub fn Trail.fitted_to(self, plan: Plan) -> Trail {
 // How many calls get to each stop along the trail, so the last is how many take the whole route.
 // Returns none if the trail starts in a trap.
 pub fn Trail.calls(self, plan: Plan, forecast: Forecast) -> List<F64>? {
+  claim if forecast.outcomes.get(@stops[0])?.traffic is none { result is none }
+
   links = try @links(plan)
   var remaining = try forecast.calls_at(@stops[0])
   var counts: List<F64> = [remaining]
