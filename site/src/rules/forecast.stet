@@ -3,7 +3,7 @@ import ./plan { Plan, Team }
 import ./split { whole }
 import ./traffic { Traffic }
 import ./traps
-import ./walks { is_closed_loop, leads_to_ending }
+import ./walks { is_closed_loop, leads_to_ending, leaves_for_good }
 
 // A team's staffing estimate. `people` is how many it takes to work those hours.
 pub data Workload { answered: F64, hours: F64, people: F64 }
@@ -41,6 +41,15 @@ pub fn Forecast.of(plan: Plan) -> Forecast {
   claim every walk: List<Size> {
     if leads_to_ending(plan, walk) and plan.steps[walk[0]].role is :team(_) {
       result.outcomes[walk[0]].workload is not none
+    }
+  }
+
+  // A step that only feeds a trap isn't reported as part of one.
+  claim every trap in result.traps {
+    every walk: List<Size> {
+      every beyond: List<Size> {
+        if leaves_for_good(plan, walk, beyond) { not trap.steps.has(walk[0]) }
+      }
     }
   }
 

@@ -1,7 +1,7 @@
 // Finds the loops that have no way out.
 import graph
 import ./plan { Plan }
-import ./walks { is_all_onward, is_closed_loop, leads_to_ending, passes_calls }
+import ./walks { is_all_onward, is_closed_loop, leads_to_ending, leaves_for_good, passes_calls }
 
 // The steps of each trap, in the order that a call would meet them.
 pub fn find(plan: Plan) -> List<List<Size>> {
@@ -17,6 +17,9 @@ pub fn find(plan: Plan) -> List<List<Size>> {
     }
   }
 
+  // Nor is a step in a trap just because it feeds one.
+  claim every trap in result { has_no_feeder(plan, trap) }
+
   onward = onward_steps(plan)
   var traps = List<List<Size>>()
   for at in 0..plan.steps.size {
@@ -31,6 +34,7 @@ pub fn find(plan: Plan) -> List<List<Size>> {
         if leads_to_ending(plan, walk) { trap_has_no_ending(plan, onward, at, walk) }
       }
 
+      proof trap_has_no_feeder(plan, onward, at)
       traps.push(onward[at])
     }
   }
@@ -81,6 +85,14 @@ fn next_steps(plan: Plan, from: Size) -> List<Size> {
   next
 }
 
+spec fn has_no_feeder(plan: Plan, trap: [Size]) -> Bool {
+  every walk: List<Size> {
+    every beyond: List<Size> {
+      if leaves_for_good(plan, walk, beyond) { not trap.has(walk[0]) }
+    }
+  }
+}
+
 spec fn are_onward_steps(plan: Plan, onward: [List<Size>]) -> Bool {
   onward.size == plan.steps.size
     and every from in 0..plan.steps.size { is_all_onward(plan, from, onward[from]) }
@@ -104,4 +116,22 @@ proof fn trap_has_no_ending(plan: Plan, onward: List<List<Size>>, at: Size, walk
   ending = walk[walk.size - 1]
   walks.search_stays_inside(plan, [ending], ending, onward[ending], onward[ending].size)
   if onward[at].has(walk[0]) { walks.walk_stays_inside(plan, onward[at], walk, 0) }
+}
+
+proof fn trap_has_no_feeder(plan: Plan, onward: List<List<Size>>, at: Size) {
+  require are_onward_steps(plan, onward) and at < onward.size and is_trapped(plan, onward, at)
+  claim has_no_feeder(plan, onward[at])
+
+  prove every walk: List<Size> {
+    every beyond: List<Size> {
+      if leaves_for_good(plan, walk, beyond) { not onward[at].has(walk[0]) }
+    }
+  } by {
+    if leaves_for_good(plan, walk, beyond) and onward[at].has(walk[0]) {
+      last = walk[walk.size - 1]
+      walks.walk_stays_inside(plan, onward[at], walk, 0)
+      walks.search_stays_inside(plan, beyond, last, onward[last], onward[last].size)
+      walks.search_stays_inside(plan, beyond, at, onward[at], onward[at].size)
+    }
+  }
 }

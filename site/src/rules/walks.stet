@@ -36,6 +36,15 @@ pub spec fn leads_to_ending(plan: Plan, walk: [Size]) -> Bool {
   is_walk(plan, walk) and plan.steps[walk[walk.size - 1]].role is :ending
 }
 
+// Whether this walk takes a call among the steps `beyond`, from which it can never get back to
+// where it began.
+pub spec fn leaves_for_good(plan: Plan, walk: [Size], beyond: [Size]) -> Bool {
+  is_walk(plan, walk)
+    and has_no_way_out(plan, beyond)
+    and beyond.has(walk[walk.size - 1])
+    and not beyond.has(walk[0])
+}
+
 // Whether `found` has `from` and all that its calls can go on to, and nothing else.
 pub spec fn is_all_onward(plan: Plan, from: Size, found: [Size]) -> Bool {
   found.has(from) and has_no_way_out(plan, found) and every at, step in found {
