@@ -122,6 +122,7 @@ pub fn position_after_removal(position: Size, removed: Size) -> Size {
 // Removes a step. The routes that led to it lead to `heir` instead, so no share changes.
 pub fn Plan.remove_step(edit self, at: Size, heir: Size) {
   require at < @steps.size and heir < @steps.size and heir != at
+  claim is_after_removal(old self, self, at, heir)
 
   _ = @steps.remove(at)
   @steps = @steps.map(step => step.redirected(at, heir))
@@ -131,4 +132,31 @@ fn Step.redirected(self, removed: Size, heir: Size) -> Step {
   var split = @exits else return self
   split.redirect(to => position_after_removal(if to == removed { heir } else { to }, removed))
   Step { ..self, exits: split }
+}
+
+// Whether `after` has all of `before`'s steps but one, with the same names, numbers and shares, and
+// each route leads to the step that it led to, or to `heir` if that was the one removed.
+pub spec fn is_after_removal(before: Plan, after: Plan, removed: Size, heir: Size) -> Bool {
+  after.title == before.title
+    and identical(after.hours_per_person, before.hours_per_person)
+    and after.steps.size == before.steps.size - 1
+    and every at, step in after.steps {
+      is_same_step(before.steps[former_position(at, removed)], step, removed, heir)
+    }
+}
+
+spec fn former_position(position: Int, removed: Int) -> Int {
+  if position < removed { position } else { position + 1 }
+}
+
+spec fn is_same_step(before: Step, after: Step, removed: Size, heir: Size) -> Bool {
+  if after.name != before.name or not identical(after.role, before.role) { return false }
+  was = before.exits else return after.exits is none
+  now = after.exits else return false
+  now.shares == was.shares and every exit, route in now.routes {
+    former = was.routes[exit]
+    route.label == former.label
+      and route.is_overflow == former.is_overflow
+      and former_position(route.to, removed) == if former.to == removed { heir } else { former.to }
+  }
 }

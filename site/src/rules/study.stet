@@ -1,6 +1,6 @@
 // A plan, and the earlier version that a what-if compares it with.
 import json { Json }
-import ./plan { Name, Plan, Role, Step, WeeklyHours }
+import ./plan { Name, Plan, Role, Step, WeeklyHours, is_after_removal }
 import ./split { Route, Split }
 
 pub type Change =
@@ -26,18 +26,52 @@ fn have_same_shape(plan: Plan, other: Plan) -> Bool {
   }
 }
 
-pub fn Study.new(plan: Plan) -> Study { Study { plan, baseline: plan } }
+pub fn Study.new(plan: Plan) -> Study {
+  claim identical(result.plan, plan) and identical(result.baseline, plan)
+
+  Study { plan, baseline: plan }
+}
 
 pub fn Study.is_what_if(self) -> Bool { @plan != @baseline }
 
 // A new number is a what-if. Any other change is made to the baseline too, so that putting the
 // numbers back never loses a step or a route.
 pub fn Study.after(self, change: Change) -> Study {
+  // "Put back" relies on this.
+  claim if change is :set_exits(_, _) | :set_role(_, _) { identical(result.baseline, @baseline) }
+
+  // A new number goes to its own step, and changes nothing else.
+  claim if change is :set_exits(at, exits) {
+    differs_only_at(@plan, result.plan, at)
+      and identical(result.plan.steps[at].exits, some(exits))
+      and identical(result.plan.steps[at].role, @plan.steps[at].role)
+  }
+
+  claim if change is :set_role(at, role) {
+    differs_only_at(@plan, result.plan, at)
+      and identical(result.plan.steps[at].role, role)
+      and identical(result.plan.steps[at].exits, @plan.steps[at].exits)
+  }
+
+  claim if change is :remove_step(at, heir) {
+    is_after_removal(@plan, result.plan, at, heir)
+      and is_after_removal(@baseline, result.baseline, at, heir)
+  }
+
   is_number = change is :set_exits(_, _) | :set_role(_, _)
   Study {
     plan: changed(@plan, change),
     baseline: if is_number { @baseline } else { changed(@baseline, change) },
   }
+}
+
+// Whether nothing but the role and exits of the step `at` can tell these plans apart.
+spec fn differs_only_at(before: Plan, after: Plan, at: Size) -> Bool {
+  after.title == before.title
+    and identical(after.hours_per_person, before.hours_per_person)
+    and at < after.steps.size == before.steps.size
+    and after.steps[at].name == before.steps[at].name
+    and every other, step in after.steps { other == at or identical(step, before.steps[other]) }
 }
 
 fn changed(take plan: Plan, change: Change) -> Plan {
