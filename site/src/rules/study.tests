@@ -1,3 +1,7 @@
+import json
+import random { Rng }
+import ./plan { Kind }
+import ./random_plans { draw_plan, draw_role, draw_route, draw_shares, draw_step, pick }
 import ./sketch { ending, exits, line, menu, plan_of, team }
 
 fn what_if() -> Study {
@@ -20,4 +24,74 @@ test "the baseline gains a new step and route, and keeps its own shares" {
 test "a what-if ends when what it changed is removed" {
   expect not what_if().after(:remove_step(1, 2)).is_what_if()
   expect not what_if().after(:remove_route(1, 0)).is_what_if()
+}
+
+// One of each change that the page could make to the step `at`.
+fn possible_changes(edit rng: Rng, plan: Plan, at: Size) -> List<Change> {
+  count = plan.steps.size
+  kind = pick(edit rng, Kind.all)
+  var changes: List<Change> = [
+    :set_role(at, draw_role(edit rng, plan.steps[at].kind())),
+    :rename(at, "Name {rng.below(100)}"),
+    :add_step(draw_step(edit rng, "Added", kind, count)),
+    :describe_plan("Title {rng.below(100)}", F64(1 + rng.below(168))),
+  ]
+
+  heir: Size = rng.below(count)
+  if heir != at { changes.push(:remove_step(at, heir)) }
+
+  split = plan.steps[at].exits else return changes
+  exit: Size = rng.below(split.routes.size)
+  changes.push(:set_exits(at, draw_shares(edit rng, split.routes)))
+  changes.push(:add_route(at, draw_route(edit rng, count)))
+  changes.push(:reroute(at, exit, draw_route(edit rng, count)))
+  changes.push(:remove_route(at, exit))
+  changes
+}
+
+test "the baseline is the plan as it would be if no number had been changed" (seed: u64) {
+  var rng = random.new(seed)
+  var study = Study(draw_plan(edit rng))
+  var without_numbers = study
+  for _ in 0..12 {
+    at: Size = rng.below(study.plan.steps.size)
+    changes = possible_changes(edit rng, study.plan, at)
+    change = pick(edit rng, changes)
+    study = study.after(change)
+    if change is not :set_exits(_, _) | :set_role(_, _) {
+      without_numbers = without_numbers.after(change)
+    }
+
+    expect study.baseline == without_numbers.plan and not without_numbers.is_what_if()
+  }
+
+  expect json.try_decode<Study>(json.encode(study)) == study
+}
+
+fn saved(plan: Str, baseline: Str) -> Study? {
+  json.try_decode<Study>(`{"plan":` + plan + `,"baseline":` + baseline + "}")
+}
+
+test "a saved study is refused if its baseline has other steps or routes" {
+  plan = json.encode(plan_of([line(100, 1), menu([(100, 2)]), ending()]))
+  other: List<Step> = each(
+    [line(100, 1), menu([(100, 2)]), ending(), ending()],
+    [line(100, 1), team("Menu", 6.0, [(100, 2)]), ending()],
+    [line(100, 2), menu([(100, 2)]), ending()],
+    [line(100, 1), menu([(100, 2), (0, 2)]), ending()],
+  )
+  expect saved(plan, plan) is not none and saved(plan, json.encode(plan_of(other))) is none
+}
+
+test "a saved study is refused if a step loses its calls, or a number is out of range" {
+  plan = json.encode(what_if().baseline)
+  (sound, damaged) = each(
+    (`"role":"ending"`, `"role":"menu"`),
+    (`"role":"menu"`, `"role":"ending"`),
+    (`"minutes":6`, `"minutes":-6`),
+    (`"line":100`, `"line":-100`),
+    (`"hours_per_person":30`, `"hours_per_person":0`),
+  )
+  broken = plan.replace(sound, damaged)
+  expect saved(plan, plan) is not none and saved(broken, broken) is none
 }
