@@ -1,15 +1,9 @@
 // What a plan comes to in a week: each step's traffic, and each team's work.
 import ./plan { Plan, Team }
-import ./split { whole }
 import ./traffic { Traffic }
 import ./traps
 import ./walks { is_closed_loop, leads_to_ending, leaves_for_good }
-
-// A team's staffing estimate. `people` is how many it takes to work those hours.
-pub data Workload { answered: F64, hours: F64, people: F64 }
-
-// The margin stops a rounding error from making a team that's exactly full look short of people.
-pub fn Workload.exceeds(self, staff: F64) -> Bool { @people > staff + 1e-6 }
+import ./workload { Handling, Workload }
 
 // A step in a trap has no traffic, since its calls never stop coming. Only a team has a workload.
 pub data Outcome { traffic: Traffic? = none, workload: Workload? = none }
@@ -67,6 +61,13 @@ pub fn Forecast.of(plan: Plan) -> Forecast {
   // This ties the figures that are shown to the proof about repeat visits in traffic.stet.
   claim every at, outcome in result.outcomes {
     if outcome.traffic is some(counted) { identical(counted, traffic.at_step(plan, at)) }
+  }
+
+  // And this ties each team's estimate to the proofs in workload.stet.
+  claim every at, outcome in result.outcomes {
+    if outcome.traffic is some(counted) and plan.steps[at].role is :team(team) {
+      identical(outcome.workload, some(Workload.of(counted, handling_at(plan, at, team))))
+    }
   }
 
   loops = traps.find(plan)
@@ -141,11 +142,19 @@ pub fn Forecast.most_strained(self, plan: Plan) -> Size? {
 fn outcome_at(plan: Plan, at: Size) -> Outcome {
   counted = traffic.at_step(plan, at)
   :team(team) = plan.steps[at].role else return Outcome { traffic: counted }
-  kept = plan.links_from(at).sum(link => if link.route.is_overflow { 0 } else { link.share })
-  answered = counted.calls() * F64(kept) / F64(whole)
-  hours = answered * team.minutes / 60.0
-  Outcome {
-    traffic: counted,
-    workload: Workload { answered, hours, people: hours / plan.hours_per_person },
+  Outcome { traffic: counted, workload: Workload.of(counted, handling_at(plan, at, team)) }
+}
+
+fn handling_at(plan: Plan, at: Size, team: Team) -> Handling {
+  claim identical(result.minutes, team.minutes)
+  claim identical(result.hours_per_person, plan.hours_per_person)
+
+  // A team answers the calls that take any of its routes but an overflow.
+  claim if plan.steps[at].exits is some(split) {
+    result.share == range_list(0, split.routes.size)
+      .sum(exit => if split.routes[exit].is_overflow { 0 } else { split.shares[exit] })
   }
+
+  share = plan.links_from(at).sum(link => if link.route.is_overflow { 0 } else { link.share })
+  Handling { share, minutes: team.minutes, hours_per_person: plan.hours_per_person }
 }

@@ -1,7 +1,7 @@
 // The list of every step, with each team's workload. Picking one centers it.
-import ../rules/forecast { Workload }
 import ../rules/plan { Kind, Step, Team }
 import ../rules/ripples
+import ../rules/workload { Workload }
 import ../lens
 import ../wording
 import ../workspace

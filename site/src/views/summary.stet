@@ -1,7 +1,7 @@
 // The centered step's name and main figures.
-import ../rules/forecast { Workload }
 import ../rules/plan { Team }
 import ../rules/traffic { Traffic }
+import ../rules/workload { Workload }
 import ../wording
 import ../workspace
 import ./origin_lists { Headline }
