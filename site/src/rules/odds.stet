@@ -8,9 +8,14 @@ import ./plan { Plan, Step }
 import ./split { whole }
 
 // The chances that a call will and won't ever reach the goal.
-pub data Odds { hit: F64 = 0.0, miss: F64 = 0.0 }
+pub type Odds { pub readonly hit: F64 = 0.0, pub readonly miss: F64 = 0.0 }
+  claim not @hit < 0.0 and not @miss < 0.0
+
+pub fn Odds.new() -> Odds { Odds {} }
 
 pub fn Odds.add(edit self, other: Odds, weight: F64) {
+  proved require not weight < 0.0
+
   @hit += other.hit * weight
   @miss += other.miss * weight
 }
@@ -18,6 +23,7 @@ pub fn Odds.add(edit self, other: Odds, weight: F64) {
 // Where one step's calls go. `next` has a chance for each step, and the rest are `settled`. If
 // they're all settled, `next` is empty.
 type Row { next: List<F64> = [], settled: Odds = Odds {} }
+  claim every chance in @next { not chance < 0.0 }
 
 const certain_hit = Row { settled: Odds { hit: 1.0 } }
 const certain_miss = Row { settled: Odds { miss: 1.0 } }
@@ -71,6 +77,7 @@ fn solve(take rows: List<Row>) -> List<Odds> {
 fn Row.skip_own_loop(edit self) {
   @next.pop()
   leaving = @next.sum() + @settled.hit + @settled.miss
+  prove not leaving < 0.0 by { sum_is_not_negative(@next) }
   if leaving == 0.0 {
     @settled = Odds { miss: 1.0 }
     return
@@ -86,4 +93,11 @@ fn Row.fold_in(edit self, last: Row) {
   if weight == 0.0 { return }
   for to, chance in last.next { @next[to] += weight * chance }
   @settled.add(last.settled, weight)
+}
+
+proof fn sum_is_not_negative(chances: [F64]) {
+  require every chance in chances { not chance < 0.0 }
+  claim not chances.sum() < 0.0
+
+  if chances.size > 0 { sum_is_not_negative(chances[..chances.size - 1]) }
 }

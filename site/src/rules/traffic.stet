@@ -9,6 +9,9 @@ pub fn Traffic.calls(self) -> F64 { @callers + @repeats }
 
 // For a step that's in a trap, only `callers` means anything.
 pub fn at_step(plan: Plan, at: Size) -> Traffic {
+  claim not result.callers < 0.0
+  claim not result.repeats < 0.0
+
   reaching = odds.of_reaching(plan, at)
   callers = count_callers(plan, reaching)
   Traffic { callers, repeats: callers * repeats_per_caller(plan, at, reaching) }
@@ -20,6 +23,8 @@ pub fn count_callers(plan: Plan, reaching: [Odds]) -> F64 {
 }
 
 fn expected_hits(dialed: [Int], reaching: [Odds]) -> F64 {
+  claim if dialed.all(count => count >= 0) { not result < 0.0 }
+
   var callers = 0.0
   for at, count in dialed { callers += F64(count) * reaching[at].hit }
 
@@ -28,8 +33,15 @@ fn expected_hits(dialed: [Int], reaching: [Odds]) -> F64 {
 
 // If a call that leaves comes back with chance p, it makes p + p² + … = p / (1 - p) repeat visits.
 fn repeats_per_caller(plan: Plan, at: Size, reaching: [Odds]) -> F64 {
-  var returning = Odds {}
-  for link in plan.links_from(at) { returning.add(reaching[link.route.to], link.fraction()) }
+  claim not result < 0.0
+
+  var returning = Odds()
+  for link in plan.links_from(at) {
+    // Dividing by a negative zero would change the sign.
+    invariant not identical(returning.miss, -0.0)
+
+    returning.add(reaching[link.route.to], link.fraction())
+  }
 
   if returning.hit == 0.0 { 0.0 } else { returning.hit / returning.miss }
 }
