@@ -99,6 +99,12 @@ pub fn Model.calls(self) -> List<F64> { @visits(@dialed) }
 // A person is counted when they first get there, and is then followed no further.
 pub fn Model.callers(self, at: Size) -> F64 { @visits(@dialed, stops: [at])[at] }
 
+// The visits that a step's callers make to it after they first leave it.
+pub fn Model.repeats(self, at: Size) -> F64 {
+  leaving = List.filled_by(@dialed.size, to => share_to(@plan.steps[at], to))
+  @callers(at) * @visits(leaving)[at] / 1000.0
+}
+
 // How many of these calls a team answers.
 pub fn Model.answered(self, team: Size, calls: F64) -> F64 {
   split = @plan.steps[team].exits else panic("a team has routes")

@@ -76,6 +76,7 @@ fn expect_exact_figures(plan: Plan) {
 
     expect is_close(forecast.calls_at(at), calls[at])
     expect is_close(outcome.traffic?.callers, model.callers(at))
+    expect is_close(outcome.traffic?.repeats, model.repeats(at))
     hours = model.hours(at, calls[at]) else {
       expect outcome.workload is none
       continue

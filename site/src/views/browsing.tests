@@ -1,6 +1,15 @@
 // Steps and questions that the page tests share. The figures that those tests expect of the
 // example plans were worked out separately, in exact fractions.
-import test_tabs { BrowserTab, css }
+import json
+import test_tabs { BrowserTab, css, open_blank_tab }
+import ../rules/study { Study }
+
+pub fn open_saved(study: Study) -> BrowserTab {
+  tab = open_blank_tab()
+  tab.store(:local, "study", json.encode(study))
+  tab.visit("/")
+  tab
+}
 
 pub fn center(tab: BrowserTab, name: Str) { tab.click(css("nav .name", text: name)) }
 

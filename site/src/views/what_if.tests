@@ -1,4 +1,6 @@
+import json
 import test_tabs { BrowserTab, css, open_tab }
+import ../rules/examples
 import ./browsing { center, enter }
 
 with test_tabs
@@ -50,4 +52,20 @@ test "after keeping a change, the next one is compared with it" {
   expect tab.texts(css("nav .total b")) == ["2,151.8 h"] and tab.count(css(".shift")) == 0
   enter(tab, "Share to Tech support", "68")
   expect tab.texts(css(".overall .shift")) == ["−167.2 h"]
+}
+
+test "putting back undoes every kind of number, even a dragged one, and keeps a new name" {
+  tab = with_more_faults()
+  for percent in ["5", "0.1"] { tab.type("Slide the share to Hung up", percent) }
+  center(tab, "Main number")
+  enter(tab, "New callers a week", "15000")
+  center(tab, "Billing")
+  enter(tab, "Minutes a call", "7.5")
+  tab.click("Rename or remove")
+  enter(tab, "Name", "Accounts")
+  enter(tab, "People on the team", "12")
+
+  tab.click("Put back")
+  expect json.try_decode<Study>(tab.stored(:local, "study") else "")
+    == Study(examples.swamped_billing()).after(:rename(5, "Accounts"))
 }
