@@ -69,6 +69,7 @@ pub fn Split.set_share(edit self, at: Size, share: Share, pinned: [Size]) -> Boo
 // Removes a route, and divides its share among the others. Returns false if it's the only one.
 pub fn Split.remove(edit self, at: Size) -> Bool {
   require at < @routes.size
+  claim result == (old @routes.size > 1)
   claim if result { @routes == (old @routes).without(at) } else { identical(self, old self) }
 
   if not @set_share(at, 0, []) { return false }

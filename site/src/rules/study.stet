@@ -58,6 +58,11 @@ pub fn Study.after(self, change: Change) -> Study {
       and is_after_removal(@baseline, result.baseline, at, heir)
   }
 
+  claim if change is :add_route(at, _) | :reroute(at, _, _) | :remove_route(at, _) {
+    is_after_route_change(@plan, result.plan, at, change)
+      and is_after_route_change(@baseline, result.baseline, at, change)
+  }
+
   is_number = change is :set_exits(_, _) | :set_role(_, _)
   Study {
     plan: changed(@plan, change),
@@ -72,6 +77,23 @@ spec fn differs_only_at(before: Plan, after: Plan, at: Size) -> Bool {
     and at < after.steps.size == before.steps.size
     and after.steps[at].name == before.steps[at].name
     and every other, step in after.steps { other == at or identical(step, before.steps[other]) }
+}
+
+// Whether just the route that `change` names was added, changed or removed. Only removing one moves
+// any shares, and a step's last route stays.
+spec fn is_after_route_change(before: Plan, after: Plan, at: Size, change: Change) -> Bool {
+  if not differs_only_at(before, after, at) { return false }
+  was = before.steps[at].exits else return false
+  now = after.steps[at].exits else return false
+  identical(after.steps[at].role, before.steps[at].role) and match change {
+    :add_route(_, route) => now.routes == was.routes + [route] and now.shares == was.shares + [0]
+    :reroute(_, exit, route) => now.shares == was.shares and every i, found in now.routes {
+      found == if i == exit { route } else { was.routes[i] }
+    }
+    :remove_route(_, exit) => exit < was.routes.size
+      and now.routes == if was.routes.size == 1 { was.routes } else { was.routes.without(exit) }
+    else => false
+  }
 }
 
 fn changed(take plan: Plan, change: Change) -> Plan {
