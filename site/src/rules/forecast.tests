@@ -64,6 +64,16 @@ test "no caller is lost in the tightest loop that a plan can have" {
   expect is_close(forecast.calls_at(0), 1e8 * 1000.0.powi(max_steps - 2))
 }
 
+test "the most strained team has the fewest people to spare, even if none is short" {
+  plan = plan_of([
+    line(100, 1),
+    Step { ..team("Support", 60.0, [(100, 2)]), role: :team(Team { minutes: 60.0, staff: 9.0 }) },
+    team("Billing", 6.0, [(100, 3)]),
+    ending(),
+  ])
+  expect Forecast.of(plan).most_strained(plan) == 2
+}
+
 fn expect_exact_figures(plan: Plan) {
   (forecast, model) = (Forecast.of(plan), Model(plan))
   calls = model.calls()

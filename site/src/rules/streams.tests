@@ -1,6 +1,19 @@
 import ./exact_model { Model }
+import ./plan { Step }
 import ./random_plans { random_plan }
-import ./sketch { is_close }
+import ./sketch { ending, exits, is_close, line, menu, plan_of, team }
+
+test "each stream says why calls take it, and only a team has an overflow" {
+  plan = plan_of([
+    line(100, 1),
+    Step { name: "Menu", role: :menu, exits: exits([(80, 2), (10, 1)], overflow: (10, 3)) },
+    team("Sales", 6.0, [(50, 4), (20, 3), (20, 0)], overflow: (10, 4)),
+    menu([(100, 2)]),
+    ending(),
+  ])
+  expect plan.links().map(link => passage(plan, link).name).join(" ")
+    == "choice choice restart choice finish transfer restart overflow choice"
+}
 
 test "each stream carries its share of the calls, and has no count in a trap" (seed: u64) {
   plan = random_plan(seed)

@@ -50,6 +50,13 @@ test "a trail starts over when its route has gone" {
   expect Trail(4).fitted_to(plan) == Trail(0)
 }
 
+test "a trail starts over when one of its routes is sent elsewhere" {
+  var plan = looping_plan()
+  trail = traced_back(plan)
+  plan.replace_step(1, menu([(50, 4), (50, 3)]))
+  expect trail.fitted_to(plan) == Trail(1) and trail.calls(plan, Forecast.of(plan)) is none
+}
+
 // A plain trail, as the links on each side of the center.
 data Legs { before: List<Link> = [], center: Size, after: List<Link> = [] }
 
