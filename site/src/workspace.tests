@@ -1,3 +1,4 @@
+import json
 import test_tabs { css, open_tab, wait }
 import ./views/browsing { centered, enter, figures }
 
@@ -20,6 +21,14 @@ test "two tabs build on each other's changes, and neither can undo the other's" 
   wait(1s)
   expect first.count(css("dialog")) == 0 and first.is_disabled("Undo")
   expect first.is_visible("0.8 people short") and second.is_visible("0.8 people short")
+}
+
+test "a tab that slept through another's save doesn't replace it with its own old plan" {
+  tab = open_tab("/")
+  tab.store(:local, "study", json.encode(Study(examples.runaround())), is_heard: false)
+  enter(tab, "Minutes a call", "4")
+  tab.reload()
+  expect tab.texts(css("nav .hours")) == ["140.0 h", "Trap", "Trap", "Trap"]
 }
 
 test "a saved plan whose shares don't total 100% isn't used" {
