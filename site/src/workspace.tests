@@ -1,5 +1,5 @@
 import json
-import test_tabs { css, open_tab, wait }
+import test_tabs { BrowserTab, css, open_tab, wait }
 import ./views/browsing { centered, enter, figures }
 
 with test_tabs
@@ -29,6 +29,59 @@ test "a tab that slept through another's save doesn't replace it with its own ol
   enter(tab, "Minutes a call", "4")
   tab.reload()
   expect tab.texts(css("nav .hours")) == ["140.0 h", "Trap", "Trap", "Trap"]
+}
+
+type Edit = number | drag | new_step | removed_step | removed_route | example | button(Text)
+
+fn make(tab: BrowserTab, change: Edit) {
+  match change {
+    :number => enter(tab, "Minutes a call", "1")
+    :drag => tab.type("Slide the share to Resolved", "1")
+    :new_step => {
+      tab.click("Add a step")
+      enter(tab, "Name", "Refunds")
+    }
+    :removed_step => {
+      for button in ["Rename or remove", "Remove step…"] { tab.click(button) }
+      tab.type("Send those calls to", "Resolved")
+      tab.click("Remove")
+    }
+    :removed_route => for button in ["Edit the route to Resolved", "Remove route"] {
+      tab.click(button)
+    }
+    :example => browsing.open_example(tab, "Start from scratch")
+    :button(label) => tab.click(label)
+  }
+}
+
+test "no edit replaces a save that its tab hasn't seen, and the tab catches up" {
+  set_time_limit(120s)
+  change: Edit = each(
+    :number,
+    :drag,
+    :new_step,
+    :removed_step,
+    :removed_route,
+    :example,
+    :button("Keep"),
+    :button("Put back"),
+    :button("Undo"),
+    :button("Redo"),
+  )
+  tab = open_tab("/")
+  tab.type("Slide the share to Resolved", "50")
+  if change == :button("Redo") { tab.click("Undo") }
+
+  newer = json.encode(Study(examples.runaround()))
+  tab.store(:local, "study", newer, is_heard: false)
+  make(tab, change)
+  expect tab.stored(:local, "study") == newer
+  expect tab.is_visible("City Hall") and tab.has_text(css(".alert"), "changed in another tab")
+  expect tab.is_disabled("Undo") and tab.is_disabled("Redo")
+
+  browsing.center(tab, "Front desk")
+  enter(tab, "Minutes a call", "3")
+  expect figures(tab)[2] == "70.0" and tab.count(css(".alert")) == 0
 }
 
 test "a saved plan whose shares don't total 100% isn't used" {
