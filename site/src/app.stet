@@ -41,6 +41,11 @@ view Stage() {
         "The plan saved in this browser couldn't be read, so this is the example."
       </p>
     }
+    if workspace.was_out_of_date {
+      <p class="alert warning" role="alert">
+        "The plan had been changed in another tab, so your last edit wasn't made. This is the newer plan."
+      </p>
+    }
     <TrapAlerts/>
     <tabs.Tabs
       id="lens"

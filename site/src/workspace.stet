@@ -17,6 +17,9 @@ var history = undo.History<Snapshot>.new(200)
 // This goes up at every change to the study.
 pub var revision = 0
 
+// Whether the last edit was dropped, because this tab had missed another's save.
+pub var was_out_of_date = false
+
 live saved = storage.slot(
   "study",
   Study(examples.swamped_billing()),
@@ -48,31 +51,31 @@ pub fn follow(link: Link, direction: Direction) {
 
 pub fn move_to_stop(stop: Size) { @traced.move_to(stop) }
 
-pub fn apply(change: Change) { commit(@study.after(change)) }
+// Returns false if the tab was out of date, and now shows the newer plan without this change.
+pub fn apply(change: Change) -> ignorable Bool { commit(@study.after(change)) }
 
 // Makes a change as part of the last one, so that a single Undo takes back a whole drag.
 pub fn amend(change: Change) { show(@study.after(change)) }
 
 // Adds a step, with a route to it from `source`. One that has no source is centered.
-pub fn add_step(step: Step, source: Size?) {
+pub fn add_step(step: Step, source: Size?) -> Bool {
   added = @plan.steps.size
   grown = @study.after(:add_step(step))
   if source is some(from) {
-    commit(grown.after(:add_route(from, Route { to: added })))
-  } else {
-    commit(grown)
-    center_on(added)
+    return commit(grown.after(:add_route(from, Route { to: added })))
   }
+
+  if not commit(grown) { return false }
+  center_on(added)
+  true
 }
 
 pub fn remove_step(at: Size, heir: Size) {
-  apply(:remove_step(at, heir))
-  center_on(position_after_removal(heir, at))
+  if apply(:remove_step(at, heir)) { center_on(position_after_removal(heir, at)) }
 }
 
 pub fn open(opened: Study) {
-  commit(opened)
-  @traced = first_trail(opened.plan)
+  if commit(opened) { @traced = first_trail(opened.plan) }
 }
 
 // These end a what-if, with its numbers or with the baseline's.
@@ -91,19 +94,28 @@ pub fn step_forward() {
 }
 
 fn restore(snapshot: Snapshot) {
-  show(snapshot.study)
-  @traced = snapshot.trail
+  if show(snapshot.study) { @traced = snapshot.trail }
 }
 
-fn commit(next: Study) {
-  if next == @study { return }
+fn commit(next: Study) -> ignorable Bool {
+  if next == @study { return true }
   @history.record(Snapshot { study: @study, trail: @trail })
   show(next)
 }
 
-fn show(next: Study) {
-  @saved.set(next)
-  @revision += 1
+// A tab that the browser has frozen doesn't hear of other tabs' saves. So this replaces the saved
+// study only if it's still the one that `next` was made from.
+fn show(next: Study) -> ignorable Bool {
+  seen = copy @study
+  is_saved = @saved.change(newest => {
+    if newest != seen { return false }
+    newest = next
+    true
+  })
+
+  @was_out_of_date = not is_saved
+  if is_saved { @revision += 1 } else { adopt_outside_change() }
+  is_saved
 }
 
 // An Undo here would now erase another tab's work.

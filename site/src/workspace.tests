@@ -91,6 +91,9 @@ test "a saved plan whose shares don't total 100% isn't used" {
   tab.store(:local, "study", text.replace("[880,120]", "[880,121]"))
   tab.reload()
   expect tab.has_text(css(".alert"), "couldn't be read") and figures(tab)[2] == "348.6"
+
+  enter(tab, "Minutes a call", "4")
+  expect figures(tab)[2] == "174.3" and tab.stored_keys(:local) == ["study", "study.unread"]
 }
 
 test "the page goes on working when the browser has no room to save" {
@@ -98,4 +101,11 @@ test "the page goes on working when the browser has no room to save" {
   tab.set_storage_full(true)
   enter(tab, "Minutes a call", "4")
   expect figures(tab)[2] == "174.3"
+  enter(tab, "People on the team", "5")
+  expect tab.is_visible("0.8 people short") and tab.screen().contains("couldn't be saved")
+
+  tab.set_storage_full(false)
+  enter(tab, "People on the team", "4")
+  tab.reload()
+  expect tab.is_visible("1.8 people short")
 }

@@ -6,8 +6,7 @@ import ./parts { FormDialog, StepSelect }
 
 pub view NewRoute(at: Size) {
   fn add(route: Route) {
-    workspace.apply(:add_route(at, route))
-    parts.ask_for_newest_share(at)
+    if workspace.apply(:add_route(at, route)) { parts.ask_for_newest_share(at) }
   }
 
   <RouteForm at={at} route={none} accept="Add" on.save={add(value)}/>

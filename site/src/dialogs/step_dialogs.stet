@@ -36,8 +36,8 @@ pub view NewStep() {
 
   fn add() {
     from = if @kind == :line { none } else { @source }
-    workspace.add_step(step() else return, from)
-    if from is some(at) { parts.ask_for_newest_share(at) }
+    is_added = workspace.add_step(step() else return, from)
+    if is_added and from is some(at) { parts.ask_for_newest_share(at) }
   }
 
   <FormDialog title="New step" accept="Add" can_accept={step() is not none} on.accept={add()}>
