@@ -32,6 +32,15 @@ pub fn shares_to(tab: BrowserTab, names: [Str]) -> List<Text> {
   names.map(name => tab.value("Share to {name}"))
 }
 
+pub fn pinned(tab: BrowserTab) -> List<Text> {
+  tab.texts(css(".share:has(.pin[aria-pressed=true]) strong"))
+}
+
+pub fn remove_route(tab: BrowserTab, to: Str) {
+  tab.click("Edit the route to {to}")
+  tab.click("Remove route")
+}
+
 pub fn pick_from_plan_menu(tab: BrowserTab, item: Str) {
   tab.click(css("#plan-menu"))
   tab.click(item)

@@ -1,5 +1,5 @@
 import test_tabs { BrowserTab, css, open_tab }
-import ./browsing { center, centered, enter, figures, follow_in, shares_to }
+import ./browsing { center, centered, enter, figures, follow_in, pinned, remove_route, shares_to }
 
 with test_tabs
 
@@ -79,4 +79,32 @@ test "each share that's typed is its own step to undo" {
   for percent in ["84", "50"] { enter(tab, "Share to Tech support", percent) }
   tab.click("Undo")
   expect fault_shares(tab) == "84.0 11.0 3.5 1.5"
+}
+
+test "a pin doesn't pass to another route when a removal is undone" {
+  tab = open_tab("/")
+  remove_route(tab, "Resolved")
+  tab.click("Pin the share to Complaints")
+  expect pinned(tab) == ["Complaints"]
+  tab.click("Undo")
+  expect pinned(tab) == []
+}
+
+test "a removed step's pins don't pass to the step that takes its place" {
+  tab = open_tab("/")
+  for button in ["Pin the share to Complaints", "Rename or remove", "Remove step…"] {
+    tab.click(button)
+  }
+
+  tab.type("Send those calls to", "Tech support")
+  tab.click("Remove")
+  expect centered(tab) == "Tech support" and pinned(tab) == []
+}
+
+test "a share stays pinned through a look at another step" {
+  tab = at_fault_menu()
+  enter(tab, "Share to Tech support", "84")
+  for name in ["Billing", "Fault menu"] { center(tab, name) }
+  enter(tab, "Share to Self-served", "6")
+  expect fault_shares(tab) == "84.0 6 7.0 3.0"
 }

@@ -1,5 +1,5 @@
 import test_tabs { css, open_tab }
-import ./browsing { centered, follow_in, follow_out }
+import ./browsing { centered, follow_in, follow_out, remove_route }
 
 with test_tabs
 
@@ -26,4 +26,14 @@ test "a stop can be revisited without losing the trail, and the trail can be cle
 
   tab.click("Clear the trail")
   expect centered(tab) == "Hung up" and tab.count(css(".trail .stop")) == 0
+}
+
+test "the trail stays on its route when an earlier one is removed" {
+  tab = open_tab("/")
+  follow_in(tab, "Tech support")
+  tab.click("Edit the route to Engineers")
+  tab.type("Goes to", "Billing")
+  tab.click("Save")
+  remove_route(tab, "Resolved")
+  expect tab.texts(css(".stream.on-trail small")) == ["44.7% · Cut off for arrears"]
 }
