@@ -4,13 +4,14 @@ import extra/undo
 import ./rules/examples
 import ./rules/forecast { Forecast }
 import ./rules/origins { Origins }
+import ./rules/pins { Pins }
 import ./rules/plan { Link, Plan, Step, position_after_removal }
 import ./rules/split { Route }
-import ./rules/study { Change, Study }
+import ./rules/study { Change, Study, have_same_shape }
 import ./rules/trail { Direction, Trail }
 
-// Undo brings back the trail too, so that the person sees what was undone.
-data Snapshot { study: Study, trail: Trail }
+// The trail and the pins name routes by position, so Undo has to bring them back with their study.
+data Snapshot { study: Study, trail: Trail, pins: Pins }
 
 var history = undo.History<Snapshot>.new(200)
 
@@ -27,6 +28,10 @@ live saved = storage.slot(
 )
 
 var traced = first_trail(@saved.value.plan)
+pub var pins = Pins()
+
+// The plan whose positions those two refer to, for telling whether another tab has moved them.
+var marked_plan = @saved.value.plan
 
 pub live study = @saved.value
 pub live is_save_unreadable = @saved.is_unreadable
@@ -51,11 +56,31 @@ pub fn follow(link: Link, direction: Direction) {
 
 pub fn move_to_stop(stop: Size) { @traced.move_to(stop) }
 
+pub fn set_pins(at: Size, exits: [Size]) { @pins.set(at, exits) }
+
 // Returns false if the tab was out of date, and now shows the newer plan without this change.
-pub fn apply(change: Change) -> ignorable Bool { commit(@study.after(change)) }
+pub fn apply(change: Change) -> ignorable Bool {
+  followed = copy @trail
+  if not commit(@study.after(change)) { return false }
+
+  // A removal renumbers whatever came after it.
+  match change {
+    :remove_step(at, heir) => {
+      center_on(position_after_removal(heir, at))
+      @pins.remove_step(at)
+    }
+    :remove_route(at, exit) => {
+      @traced = followed.without_route(at, exit)
+      @pins.remove_route(at, exit)
+    }
+    else => {}
+  }
+
+  true
+}
 
 // Makes a change as part of the last one, so that a single Undo takes back a whole drag.
-pub fn amend(change: Change) { show(@study.after(change)) }
+pub fn amend(change: Change) -> Bool { show(@study.after(change)) }
 
 // Adds a step, with a route to it from `source`. One that has no source is centered.
 pub fn add_step(step: Step, source: Size?) -> Bool {
@@ -70,12 +95,10 @@ pub fn add_step(step: Step, source: Size?) -> Bool {
   true
 }
 
-pub fn remove_step(at: Size, heir: Size) {
-  if apply(:remove_step(at, heir)) { center_on(position_after_removal(heir, at)) }
-}
-
 pub fn open(opened: Study) {
-  if commit(opened) { @traced = first_trail(opened.plan) }
+  if not commit(opened) { return }
+  @traced = first_trail(opened.plan)
+  @pins = Pins()
 }
 
 // These end a what-if, with its numbers or with the baseline's.
@@ -84,22 +107,26 @@ pub fn keep() { commit(Study(@plan)) }
 pub fn put_back() { commit(Study(@baseline)) }
 
 pub fn step_back() {
-  var snapshot = Snapshot { study: @study, trail: @trail }
+  var snapshot = current_snapshot()
   if @history.undo(edit snapshot) { restore(snapshot) }
 }
 
 pub fn step_forward() {
-  var snapshot = Snapshot { study: @study, trail: @trail }
+  var snapshot = current_snapshot()
   if @history.redo(edit snapshot) { restore(snapshot) }
 }
 
+fn current_snapshot() -> Snapshot { Snapshot { study: @study, trail: @trail, pins: @pins } }
+
 fn restore(snapshot: Snapshot) {
-  if show(snapshot.study) { @traced = snapshot.trail }
+  if not show(snapshot.study) { return }
+  @traced = snapshot.trail
+  @pins = snapshot.pins
 }
 
 fn commit(next: Study) -> ignorable Bool {
   if next == @study { return true }
-  @history.record(Snapshot { study: @study, trail: @trail })
+  @history.record(current_snapshot())
   show(next)
 }
 
@@ -114,14 +141,24 @@ fn show(next: Study) -> ignorable Bool {
   })
 
   @was_out_of_date = not is_saved
-  if is_saved { @revision += 1 } else { adopt_outside_change() }
+  if is_saved { start_revision() } else { adopt_outside_change() }
   is_saved
 }
 
-// An Undo here would now erase another tab's work.
 fn adopt_outside_change() {
+  // An Undo here would now erase another tab's work.
   @history.clear()
+  if not have_same_shape(@marked_plan, @plan) {
+    center_on(@center)
+    @pins = Pins()
+  }
+
+  start_revision()
+}
+
+fn start_revision() {
   @revision += 1
+  @marked_plan = @plan
 }
 
 // A plan with no team to look at opens on a menu, since that's where one would be added.

@@ -113,7 +113,7 @@ view RemoveStep(at: Size) {
     title="Remove {workspace.name_of(at)}?"
     accept="Remove"
     can_accept={@heir is not none}
-    on.accept={workspace.remove_step(at, @heir else return)}
+    on.accept={workspace.apply(:remove_step(at, @heir else return))}
   >
     if @feeders > 0 {
       <p>

@@ -20,7 +20,7 @@ pub type Study { pub readonly plan: Plan, pub readonly baseline: Plan }
 
 pub Study is Json
 
-fn have_same_shape(plan: Plan, other: Plan) -> Bool {
+pub fn have_same_shape(plan: Plan, other: Plan) -> Bool {
   plan.steps.size == other.steps.size and every at, step in plan.steps {
     step.kind() == other.steps[at].kind() and step.exits?.routes == other.steps[at].exits?.routes
   }

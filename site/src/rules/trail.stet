@@ -1,6 +1,6 @@
 // The route that someone has traced, by following streams into and out of the centered step.
 import ./forecast { Forecast }
-import ./plan { Link, Plan }
+import ./plan { Link, Plan, position_after_removal }
 
 pub type Direction = incoming | outgoing
 
@@ -48,6 +48,18 @@ pub fn Trail.follow(edit self, link: Link, direction: Direction) {
       focus: @focus + 1,
     }
   }
+}
+
+// The same trail once a step has lost a route, or one that starts over if it took that route.
+pub fn Trail.without_route(self, step: Size, removed: Size) -> Trail {
+  var exits = List<Size>()
+  for leg, exit in @exits {
+    is_at_step = @stops[leg] == step
+    if is_at_step and exit == removed { return Trail(@center()) }
+    exits.push(if is_at_step { position_after_removal(exit, removed) } else { exit })
+  }
+
+  Trail { ..self, exits }
 }
 
 // Returns none if the plan has changed, and no longer has this route.

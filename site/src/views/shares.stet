@@ -3,6 +3,7 @@ import icons { Icon }
 import ../modal
 import ../rules/split { Share, Split }
 import ../rules/streams { Stream }
+import ../rules/study { Change }
 import ../rules/tuning
 import ../wording
 import ../workspace
@@ -15,43 +16,33 @@ type Percent = Tenths where 0 <= it <= 100, "Enter from 0 to 100, with one decim
 data Drag { exit: Size, split: Split, pins: List<Size> }
 
 pub view Shares(at: Size, exits: Split) {
-  var pins: List<Size> = []
   var drag: Drag? = none
   var dragged_revision = 0
-  var route_count = exits.routes.size
 
   live flows = streams.outgoing(workspace.plan, workspace.forecast, at)
-
-  // Pins go by position, so they'd land on the wrong routes after one was removed.
-  task unpin_after_removal {
-    restart on exits.routes.size
-
-    if exits.routes.size < @route_count { @pins = [] }
-    @route_count = exits.routes.size
-  }
+  live pins = workspace.pins.at(at)
 
   fn slide(exit: Size, share: Share) {
     // Any other change since the last move, such as an Undo, has ended the drag.
     if @drag?.exit != exit or @dragged_revision != workspace.revision { @drag = none }
     start = copy (@drag else Drag { exit, split: exits, pins: @pins })
-    var tuned = start.split, pinned = start.pins
+    var tuned = start.split, pinned = copy start.pins
     tuning.set_and_pin(edit tuned, edit pinned, exit, share)
-    @pins = pinned
-    if tuned == exits { return }
-
-    if @drag is none {
-      workspace.apply(:set_exits(at, tuned))
-    } else {
-      workspace.amend(:set_exits(at, tuned))
+    if tuned != exits {
+      change: Change = :set_exits(at, tuned)
+      is_made = if @drag is none { workspace.apply(change) } else { workspace.amend(change) }
+      if not is_made { return }
+      @drag = start
+      @dragged_revision = workspace.revision
     }
 
-    @drag = start
-    @dragged_revision = workspace.revision
+    workspace.set_pins(at, pinned)
   }
 
   fn toggle_pin(exit: Size) {
     @drag = none
-    if @pins.has(exit) { @pins.retain(pinned => pinned != exit) } else { @pins.push(exit) }
+    others = @pins.filter(pinned => pinned != exit)
+    workspace.set_pins(at, if @pins.has(exit) { others } else { others + [exit] })
   }
 
   <section class="shares">
