@@ -51,3 +51,11 @@ test "a new trail can be followed after the old one has lost a route" {
   follow_in(tab, "Moving home")
   expect tab.texts(css(".trail .stop")) == ["Moving home", "Engineers"]
 }
+
+test "a removed route's share goes to the routes that aren't pinned" {
+  tab = open_tab("/")
+  center(tab, "Fault menu")
+  tab.type("Slide the share to Tech support", "84")
+  browsing.remove_route(tab, "Self-served")
+  expect shares_to(tab, ["Tech support", "Main menu", "Hung up"]) == ["84.0", "11.2", "4.8"]
+}
