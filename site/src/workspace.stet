@@ -69,7 +69,7 @@ pub fn apply(change: Change) -> ignorable Bool {
       center_on(position_after_removal(heir, at))
       @pins.remove_step(at)
     }
-    :remove_route(at, exit) => {
+    :remove_route(at, exit, _) => {
       @traced = followed.without_route(at, exit)
       @pins.remove_route(at, exit)
     }

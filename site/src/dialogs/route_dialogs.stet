@@ -22,7 +22,11 @@ pub view EditRoute(at: Size, exit: Size) {
     on.save={workspace.apply(:reroute(at, exit, value))}
   >
     if @links.size > 1 {
-      <button type="button" class="danger end" on.click={workspace.apply(:remove_route(at, exit))}>
+      <button
+        type="button"
+        class="danger end"
+        on.click={workspace.apply(:remove_route(at, exit, workspace.pins.at(at)))}
+      >
         "Remove route"
       </button>
     }

@@ -11,7 +11,7 @@ pub type Change =
   | remove_step(at: Size, heir: Size)
   | add_route(at: Size, route: Route)
   | reroute(at: Size, exit: Size, route: Route)
-  | remove_route(at: Size, exit: Size)
+  | remove_route(at: Size, exit: Size, pins: List<Size>)
   | describe_plan(title: Name, hours_per_person: WeeklyHours)
 
 // The two plans have the same steps and routes, and differ only in their numbers.
@@ -58,9 +58,14 @@ pub fn Study.after(self, change: Change) -> Study {
       and is_after_removal(@baseline, result.baseline, at, heir)
   }
 
-  claim if change is :add_route(at, _) | :reroute(at, _, _) | :remove_route(at, _) {
+  claim if change is :add_route(at, _) | :reroute(at, _, _) | :remove_route(at, _, _) {
     is_after_route_change(@plan, result.plan, at, change)
       and is_after_route_change(@baseline, result.baseline, at, change)
+  }
+
+  claim if change is :remove_route(at, exit, pins) {
+    spares_other_shares(@plan.steps[at], result.plan.steps[at], exit, pins)
+      and spares_other_shares(@baseline.steps[at], result.baseline.steps[at], exit, pins)
   }
 
   is_number = change is :set_exits(_, _) | :set_role(_, _)
@@ -90,9 +95,23 @@ spec fn is_after_route_change(before: Plan, after: Plan, at: Size, change: Chang
     :reroute(_, exit, route) => now.shares == was.shares and every i, found in now.routes {
       found == if i == exit { route } else { was.routes[i] }
     }
-    :remove_route(_, exit) => exit < was.routes.size
+    :remove_route(_, exit, _) => exit < was.routes.size
       and now.routes == if was.routes.size == 1 { was.routes } else { was.routes.without(exit) }
     else => false
+  }
+}
+
+// Whether no route lost any share when `removed` went, and no pinned one gained while there was an
+// unpinned one that could have.
+spec fn spares_other_shares(before: Step, after: Step, removed: Size, pins: [Size]) -> Bool {
+  was = before.exits else return false
+  now = after.exits else return false
+  has_unpinned = any i in 0..was.shares.size { i != removed and not pins.has(i) }
+  every i, share in was.shares {
+    if i != removed {
+      kept = now.shares[if i < removed { i } else { i - 1 }]
+      if has_unpinned and pins.has(i) { kept == share } else { kept >= share }
+    }
   }
 }
 
@@ -105,7 +124,7 @@ fn changed(take plan: Plan, change: Change) -> Plan {
     :remove_step(at, heir) => plan.remove_step(at, heir)
     :add_route(at, route) => change_exits(edit plan, at, exits => exits.add(route))
     :reroute(at, exit, route) => change_exits(edit plan, at, exits => exits.reroute(exit, route))
-    :remove_route(at, exit) => change_exits(edit plan, at, exits => _ = exits.remove(exit))
+    :remove_route(at, exit, _) => change_exits(edit plan, at, exits => _ = exits.remove(exit))
     :describe_plan(title, hours) => (plan.title, plan.hours_per_person) = (title, hours)
   }
 

@@ -23,7 +23,7 @@ test "the baseline gains a new step and route, and keeps its own shares" {
 
 test "a what-if ends when what it changed is removed" {
   expect not what_if().after(:remove_step(1, 2)).is_what_if()
-  expect not what_if().after(:remove_route(1, 0)).is_what_if()
+  expect not what_if().after(:remove_route(1, 0, [])).is_what_if()
 }
 
 // One of each change that the page could make to the step `at`.
@@ -45,7 +45,8 @@ fn possible_changes(edit rng: Rng, plan: Plan, at: Size) -> List<Change> {
   changes.push(:set_exits(at, draw_shares(edit rng, split.routes)))
   changes.push(:add_route(at, draw_route(edit rng, count)))
   changes.push(:reroute(at, exit, draw_route(edit rng, count)))
-  changes.push(:remove_route(at, exit))
+  pins = List.filled_by(split.routes.size, i => Size(i)).filter(_ => rng.chance(0.5))
+  changes.push(:remove_route(at, exit, pins))
   changes
 }
 

@@ -90,7 +90,7 @@ test "marks outlast another tab's change only if it leaves the routes where they
   wait(1s)
   expect pinned_notes(tab) == ["A1"] and followed(tab) == ["0% · A1"]
 
-  moved = alike_routes().after(each(:remove_route(0, 0), :remove_step(0, 1)))
+  moved = alike_routes().after(each(:remove_route(0, 0, []), :remove_step(0, 1)))
   tab.store(:local, "study", json.encode(moved))
   wait(1s)
   expect pinned_notes(tab) == [] and followed(tab) == []
