@@ -60,7 +60,7 @@ pub fn set_pins(at: Size, exits: [Size]) { @pins.set(at, exits) }
 
 // Returns false if the tab was out of date, and now shows the newer plan without this change.
 pub fn apply(change: Change) -> ignorable Bool {
-  followed = copy @trail
+  before = current_snapshot()
   if not commit(@study.after(change)) { return false }
 
   // A removal renumbers whatever came after it.
@@ -70,8 +70,8 @@ pub fn apply(change: Change) -> ignorable Bool {
       @pins.remove_step(at)
     }
     :remove_route(at, exit, _) => {
-      @traced = followed.without_route(at, exit)
-      @pins.remove_route(at, exit)
+      @traced = before.trail.without_route(at, exit)
+      @pins.remove_route(at, exit, before.study.plan, @plan)
     }
     else => {}
   }

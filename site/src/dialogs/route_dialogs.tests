@@ -59,3 +59,15 @@ test "a removed route's share goes to the routes that aren't pinned" {
   browsing.remove_route(tab, "Self-served")
   expect shares_to(tab, ["Tech support", "Main menu", "Hung up"]) == ["84.0", "11.2", "4.8"]
 }
+
+test "if the other routes are all pinned, the oldest pin gives way to a removed route's share" {
+  tab = open_tab("/")
+  center(tab, "Fault menu")
+  for name in ["Self-served", "Main menu", "Hung up", "Tech support"] {
+    tab.click("Pin the share to {name}")
+  }
+
+  browsing.remove_route(tab, "Self-served")
+  expect shares_to(tab, ["Tech support", "Main menu", "Hung up"]) == ["68.0", "29.0", "3.0"]
+  expect browsing.pinned(tab) == ["Tech support", "Hung up"] and not tab.is_visible("Put back")
+}

@@ -1,5 +1,5 @@
 // The shares that are pinned, at every step of a plan.
-import ./plan { position_after_removal }
+import ./plan { Plan, position_after_removal }
 
 data Pin { step: Size, exit: Size }
 
@@ -17,9 +17,16 @@ pub fn Pins.set(edit self, step: Size, exits: [Size]) {
   for exit in exits { @oldest_first.push(Pin { step, exit }) }
 }
 
-pub fn Pins.remove_route(edit self, step: Size, removed: Size) {
-  others = @at(step).filter(exit => exit != removed)
-  @set(step, others.map(exit => position_after_removal(exit, removed)))
+// This also releases a pin that had to give way, and take the removed route's share.
+pub fn Pins.remove_route(edit self, step: Size, removed: Size, before: Plan, after: Plan) {
+  (was, now) = (before.links_from(step), after.links_from(step))
+  var held = List<Size>()
+  for exit in @at(step) {
+    moved = position_after_removal(exit, removed)
+    if exit != removed and now[moved].share == was[exit].share { held.push(moved) }
+  }
+
+  @set(step, held)
 }
 
 pub fn Pins.remove_step(edit self, removed: Size) {

@@ -57,25 +57,50 @@ pub fn Split.set_share(edit self, at: Size, share: Share, pinned: [Size]) -> Boo
   is_free = List.filled_by(count, i => i != at and not pinned.has(i))
   fixed =
     List.filled_by(count, i => if is_free[i] { 0 } else if i == at { share } else { @shares[i] })
-
-  // If the free routes all had nothing, there are no proportions to keep, and they get equal parts.
-  is_even = every i in 0..count { not is_free[i] or @shares[i] == 0 }
-  weights =
-    List.filled_by(count, i => if not is_free[i] { 0 } else if is_even { 1 } else { @shares[i] })
-  @shares = topped_up(fixed, weights) else return false
+  @shares = topped_up(fixed, free_weights(@shares, is_free)) else return false
   true
 }
 
-// Removes a route, and divides its share among the others. Returns false if it's the only one.
-pub fn Split.remove(edit self, at: Size) -> Bool {
+// Removes a route, and divides its share among those that aren't pinned. If they all are, the first
+// in `pinned` gets it. Returns false if it's the only route.
+pub fn Split.remove(edit self, at: Size, pinned: [Size]) -> Bool {
   require at < @routes.size
   claim result == (old @routes.size > 1)
   claim if result { @routes == (old @routes).without(at) } else { identical(self, old self) }
+  claim are_spared(old @shares, @shares, at, pinned)
 
-  if not @set_share(at, 0, []) { return false }
+  count = @shares.size
+  is_unpinned = List.filled_by(count, i => i != at and not pinned.has(i))
+  is_free = if is_unpinned.has(true) {
+    is_unpinned
+  } else {
+    oldest = pinned.first_where(i => i != at and i < count) else return false
+    List.filled_by(count, i => i == oldest)
+  }
+
+  remaining = List.filled_by(count, i => if i == at { 0 } else { @shares[i] })
+  @shares = topped_up(remaining, free_weights(@shares, is_free)) else panic("a route is free")
   _ = @routes.remove(at)
   _ = @shares.remove(at)
   true
+}
+
+// Whether no route lost any share when `removed` went, and no pinned one gained while there was an
+// unpinned one that could have.
+pub spec fn are_spared(before: [Int], after: [Int], removed: Size, pinned: [Size]) -> Bool {
+  has_unpinned = any i in 0..before.size { i != removed and not pinned.has(i) }
+  every i, share in before {
+    if i != removed {
+      kept = after[if i < removed { i } else { i - 1 }]
+      if has_unpinned and pinned.has(i) { kept == share } else { kept >= share }
+    }
+  }
+}
+
+// If the free routes all had nothing, there are no proportions to keep, and they get equal parts.
+fn free_weights(shares: [Int], is_free: [Bool]) -> List<Int> {
+  is_even = every i, share in shares { not is_free[i] or share == 0 }
+  List.filled_by(shares.size, i => if not is_free[i] { 0 } else if is_even { 1 } else { shares[i] })
 }
 
 // Brings `shares` up to 100%, by dividing what they lack according to `weights`.

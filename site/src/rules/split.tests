@@ -41,9 +41,9 @@ test "a closed route stays closed, unless only closed routes are free" {
 
 test "a removed route's calls go to the others, and the last route stays" {
   var split = split_of([500, 300, 200])
-  expect split.remove(0) and split.shares == [600, 400]
-  expect split.remove(1) and split.routes == [Route { to: 1 }]
-  expect not split.remove(0)
+  expect split.remove(0, []) and split.shares == [600, 400]
+  expect split.remove(1, []) and split.routes == [Route { to: 1 }]
+  expect not split.remove(0, [])
 }
 
 test "with no pins, any share can be set" (first: Share, wanted: Share) {

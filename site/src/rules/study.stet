@@ -101,18 +101,10 @@ spec fn is_after_route_change(before: Plan, after: Plan, at: Size, change: Chang
   }
 }
 
-// Whether no route lost any share when `removed` went, and no pinned one gained while there was an
-// unpinned one that could have.
 spec fn spares_other_shares(before: Step, after: Step, removed: Size, pins: [Size]) -> Bool {
   was = before.exits else return false
   now = after.exits else return false
-  has_unpinned = any i in 0..was.shares.size { i != removed and not pins.has(i) }
-  every i, share in was.shares {
-    if i != removed {
-      kept = now.shares[if i < removed { i } else { i - 1 }]
-      if has_unpinned and pins.has(i) { kept == share } else { kept >= share }
-    }
-  }
+  split.are_spared(was.shares, now.shares, removed, pins)
 }
 
 fn changed(take plan: Plan, change: Change) -> Plan {
@@ -124,7 +116,8 @@ fn changed(take plan: Plan, change: Change) -> Plan {
     :remove_step(at, heir) => plan.remove_step(at, heir)
     :add_route(at, route) => change_exits(edit plan, at, exits => exits.add(route))
     :reroute(at, exit, route) => change_exits(edit plan, at, exits => exits.reroute(exit, route))
-    :remove_route(at, exit, _) => change_exits(edit plan, at, exits => _ = exits.remove(exit))
+    :remove_route(at, exit, pins) =>
+      change_exits(edit plan, at, exits => _ = exits.remove(exit, pins))
     :describe_plan(title, hours) => (plan.title, plan.hours_per_person) = (title, hours)
   }
 
