@@ -69,3 +69,11 @@ test "putting back undoes every kind of number, even a dragged one, and keeps a 
   expect json.try_decode<Study>(tab.stored(:local, "study") else "")
     == Study(examples.swamped_billing()).after(:rename(5, "Accounts"))
 }
+
+test "hiring for a team doesn't make it the source of the hours that landed on it" {
+  tab = with_more_faults()
+  center(tab, "Billing")
+  enter(tab, "People on the team", "13")
+  shown = tab.texts(css(".ripples button"))
+  expect shown[1] == "+22.3 h Billing 2 steps away" and shown[6] == "+4.4 h Complaints 3 steps away"
+}
