@@ -4,6 +4,7 @@ import ./plan { Plan }
 import ./random_plans { draw_plan, draw_role, draw_shares }
 import ./sketch { Wiring, ending, exits, line, menu, plan_of, team, wired_plan }
 import ./split { Share }
+import ./study { Change }
 
 fn ripples_of(study: Study) -> List<Ripple> {
   find(study, Forecast.of(study.baseline), Forecast.of(study.plan))
@@ -94,4 +95,32 @@ test "each shift has the size and distance of the exact model, with the nearest 
   }
 
   expect every i in 1..found.size { found[i - 1].distance <= found[i].distance }
+}
+
+// New numbers for the step `at` that leave every stream of calls as it is.
+fn changes_that_move_no_calls(edit rng: random.Rng, study: Study, at: Size) -> List<Change> {
+  step = study.plan.steps[at]
+  var changes = List<Change>()
+  if step.kind() == :team { changes.push(:set_role(at, draw_role(edit rng, :team))) }
+
+  split = step.exits else return changes
+  new_shares: Change = :set_exits(at, draw_shares(edit rng, split.routes))
+  models = [study.baseline, study.plan, study.after(new_shares).plan].map(plan => Model(plan))
+  if models.all(model => model.calls()[at] == 0.0 and not model.trapped.has(at)) {
+    changes.push(new_shares)
+  }
+
+  changes
+}
+
+test "a change that moves no calls makes no difference to another team's ripple" (seed: u64) {
+  var rng = random.new(seed)
+  (study, _) = random_what_if(seed)
+  for at in 0..study.plan.steps.size {
+    expected = ripples_of(study).filter(it => it.team != at).map(it => (it.team, it.distance))
+    for change in changes_that_move_no_calls(edit rng, study, at) {
+      found = ripples_of(study.after(change)).filter(it => it.team != at)
+      expect found.map(it => (it.team, it.distance)) == expected
+    }
+  }
 }
