@@ -6,7 +6,7 @@ import ./study { Study }
 // Hours can't be compared with a trap's, so going into or coming out of one has no figure.
 pub type Shift = hours(F64) | trapped | freed
 
-// `distance` is the fewest routes from a step that was changed.
+// `distance` is the fewest routes from a change that could have moved the team's hours.
 pub data Ripple { key team: Size, shift: Shift, distance: Int }
 
 // Returns none if the two are the same, apart from errors in rounding.
@@ -29,16 +29,31 @@ pub fn find(study: Study, before: Forecast, after: Forecast) -> List<Ripple> {
   var ripples = List<Ripple>()
   for team in plan.positions_of(:team) {
     shift = shift_between(before.hours_at(team), after.hours_at(team)) else continue
-    ripples.push(Ripple { team, shift, distance: distance_to(changed, team, backward) })
+    causes = changed.filter(at => could_affect(study, at, team) and has_calls(at, before, after))
+    ripples.push(Ripple { team, shift, distance: distance_to(causes, team, backward) })
   }
 
   ripples.sort_by(ripple => ripple.distance)
   ripples
 }
 
-fn distance_to(changed: [Size], team: Size, backward: graph.Graph) -> Int {
-  if changed.has(team) { return 0 }
-  path = backward.shortest_path(team, step => changed.any(it => it == step))
+// Shares and callers move calls. A handling time affects only its own team, and a head count none.
+fn could_affect(study: Study, at: Size, team: Size) -> Bool {
+  (was, now) = (study.baseline.steps[at], study.plan.steps[at])
+  was.exits != now.exits or match (was.role, now.role) {
+    (:team(former), :team(current)) => at == team and former.minutes != current.minutes
+    else => was.role != now.role
+  }
+}
+
+// A step in a trap has no count, which isn't a count of zero.
+fn has_calls(at: Size, before: Forecast, after: Forecast) -> Bool {
+  before.calls_at(at) != 0.0 or after.calls_at(at) != 0.0
+}
+
+fn distance_to(causes: [Size], team: Size, backward: graph.Graph) -> Int {
+  if causes.has(team) { return 0 }
+  path = backward.shortest_path(team, step => causes.any(it => it == step))
     else panic("only a change upstream can affect a team")
   path.size - 1
 }

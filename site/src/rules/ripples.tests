@@ -84,11 +84,24 @@ fn expect_shift(shift: Shift?, before: F64?, after: F64?) {
   }
 }
 
+// The numbers of the step `from` that the hours at `at` may depend on.
+fn numbers_felt(plan: Plan, from: Size, at: Size) -> (List<Int>?, Int, F64) {
+  step = plan.steps[from]
+  minutes = if from == at and step.role is :team(own) { own.minutes } else { 0.0 }
+  (step.exits?.shares, step.new_callers(), minutes)
+}
+
 test "each shift has the size and distance of the exact model, with the nearest first" (seed: u64) {
   (study, changed) = random_what_if(seed)
   found = ripples_of(study)
   (before, after) = (exact_hours(study.baseline), exact_hours(study.plan))
-  for at, distance in exact_model.distances([study.baseline, study.plan], changed) {
+  models = [Model(study.baseline), Model(study.plan)]
+  reached = changed.filter(at => models.any(it => it.calls()[at] > 0.0 or it.trapped.has(at)))
+  for at in 0..study.plan.steps.size {
+    causes = reached.filter(
+      from => numbers_felt(study.baseline, from, at) != numbers_felt(study.plan, from, at)
+    )
+    distance = exact_model.distances([study.baseline, study.plan], causes)[at]
     listed = found.filter(ripple => ripple.team == at)
     expect listed.size <= 1 and listed.all(ripple => ripple.distance == distance)
     expect_shift(listed.first()?.shift, before[at], after[at])
