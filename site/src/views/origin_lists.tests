@@ -28,3 +28,11 @@ test "a team that no other passes calls to owes all of its work to its own calle
   browsing.open_example(tab, "The City Hall runaround")
   expect tab.texts(css(".headline")) == ["Every caller who gets here chose this team."]
 }
+
+test "a team that has callers but no hours has no work to trace" {
+  (field, entry) = each(("Minutes a call", "0"), ("Share to Hung up", "100"))
+  tab = open_tab("/")
+  expect tab.count(css(".headline, .origins")) == 2
+  browsing.enter(tab, field, entry)
+  expect browsing.figures(tab)[2] == "0.0" and tab.texts(css(".headline, .origins")) == []
+}
