@@ -13,6 +13,12 @@ pub data Origins { by_first_team: List<Origin>, by_line: List<Origin> }
 
 // Returns none for a step that has no workload, or no callers.
 pub fn Origins.of(plan: Plan, forecast: Forecast, team: Size) -> Origins? {
+  require team < forecast.outcomes.size
+
+  spec outcome = forecast.outcomes[team]
+  claim (result is not none)
+    == ((outcome.workload?.hours else 0.0) != 0.0 and (outcome.traffic?.callers else 0.0) != 0.0)
+
   callers = try forecast.outcomes[team].traffic?.callers
   if callers == 0.0 { return none }
 
