@@ -11,7 +11,7 @@ pub data Origin { key step: Size, callers: F64, hours: F64 }
 // team is the one whose queue the menus put them in, so it's the team that they chose.
 pub data Origins { by_first_team: List<Origin>, by_line: List<Origin> }
 
-// Returns none for a step that has no workload, or no callers.
+// Returns none for a step that has no hours of work, or no callers.
 pub fn Origins.of(plan: Plan, forecast: Forecast, team: Size) -> Origins? {
   require team < forecast.outcomes.size
 
@@ -20,10 +20,11 @@ pub fn Origins.of(plan: Plan, forecast: Forecast, team: Size) -> Origins? {
     == ((outcome.workload?.hours else 0.0) != 0.0 and (outcome.traffic?.callers else 0.0) != 0.0)
 
   callers = try forecast.outcomes[team].traffic?.callers
-  if callers == 0.0 { return none }
+  hours = try forecast.hours_at(team)
+  if callers == 0.0 or hours == 0.0 { return none }
 
   // What happens to a caller after they get here doesn't depend on how they came.
-  hours_each = (try forecast.hours_at(team)) / callers
+  hours_each = hours / callers
   reaching = odds.of_reaching(plan, team)
   dialed = plan.positions_of(:line).map(at => (at, F64(plan.steps[at].new_callers())))
   Origins {

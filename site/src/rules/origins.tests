@@ -62,7 +62,7 @@ test "each origin has the callers and hours of the exact model, with the largest
 
   for at in 0..plan.steps.size {
     found = Origins.of(plan, forecast, at)
-    has_work = teams.has(at) and not model.trapped.has(at) and model.callers(at) > 0.0
+    has_work = (model.hours(at, model.callers(at)) else 0.0) > 0.0
     expect (found is not none) == has_work
     origins = found else continue
     expect_exact_origins(origins.by_first_team, model, at, chosen)
