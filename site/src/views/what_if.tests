@@ -77,3 +77,17 @@ test "hiring for a team doesn't make it the source of the hours that landed on i
   shown = tab.texts(css(".ripples button"))
   expect shown[1] == "+22.3 h Billing 2 steps away" and shown[6] == "+4.4 h Complaints 3 steps away"
 }
+
+test "a name or a setting that was edited in the file isn't a what-if, and isn't put back" {
+  baseline = json.encode(examples.swamped_billing())
+  (was, now) = each((`"Billing"`, `"Accounts"`), ("Harbor", "Haven"), (`person":30`, `person":20`))
+  plan = baseline.replace(was, now)
+  tab = open_tab("/")
+  tab.store(:local, "study", `{"plan":` + plan + `,"baseline":` + baseline + "}")
+  tab.reload()
+  expect plan != baseline and not tab.is_visible("Put back")
+
+  enter(tab, "Minutes a call", "4")
+  tab.click("Put back")
+  expect tab.stored(:local, "study") == `{"plan":` + plan + `,"baseline":` + plan + "}"
+}
