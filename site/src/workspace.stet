@@ -104,7 +104,7 @@ pub fn open(opened: Study) {
 // These end a what-if, with its numbers or with the baseline's.
 pub fn keep() { commit(Study(@plan)) }
 
-pub fn put_back() { commit(Study(@baseline)) }
+pub fn put_back() { commit(Study(@study.put_back())) }
 
 pub fn step_back() {
   var snapshot = current_snapshot()

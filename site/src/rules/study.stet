@@ -32,7 +32,26 @@ pub fn Study.new(plan: Plan) -> Study {
   Study { plan, baseline: plan }
 }
 
-pub fn Study.is_what_if(self) -> Bool { @plan != @baseline }
+pub fn Study.is_what_if(self) -> Bool {
+  claim result == any at, step in @plan.steps {
+    step.role != @baseline.steps[at].role or step.exits != @baseline.steps[at].exits
+  }
+
+  @plan != @baseline
+}
+
+// The plan with the baseline's numbers, and with its own names and settings.
+pub fn Study.put_back(self) -> Plan {
+  claim result.title == @plan.title and identical(result.hours_per_person, @plan.hours_per_person)
+  claim result.steps.size == @plan.steps.size
+  claim every at, step in result.steps {
+    step.name == @plan.steps[at].name
+      and identical(step.role, @baseline.steps[at].role)
+      and identical(step.exits, @baseline.steps[at].exits)
+  }
+
+  @baseline
+}
 
 // A new number is a what-if. Any other change is made to the baseline too, so that putting the
 // numbers back never loses a step or a route.
