@@ -114,7 +114,14 @@ pub fn Plan.replace_step(edit self, at: Size, step: Step) {
   @steps[at] = step
 }
 
-// Where the step at `position` will be, once the one at `removed` has gone.
+pub fn Plan.with_numbers_of(self, other: Plan) -> Plan {
+  require other.steps.size == @steps.size
+
+  steps = List.filled_by(@steps.size, at => Step { ..other.steps[at], name: @steps[at].name })
+  Plan { ..self, steps }
+}
+
+// Where the step or route at `position` will be, once the one at `removed` has gone.
 pub fn position_after_removal(position: Size, removed: Size) -> Size {
   if position > removed { position - 1 } else { position }
 }

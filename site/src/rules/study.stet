@@ -14,7 +14,8 @@ pub type Change =
   | remove_route(at: Size, exit: Size, pins: List<Size>)
   | describe_plan(title: Name, hours_per_person: WeeklyHours)
 
-// The two plans have the same steps and routes, and differ only in their numbers.
+// The two plans have the same steps and routes. The baseline's names and settings aren't used, and
+// may differ in a file that was edited by hand.
 pub type Study { pub readonly plan: Plan, pub readonly baseline: Plan }
   where have_same_shape(plan, baseline)
 
@@ -37,7 +38,7 @@ pub fn Study.is_what_if(self) -> Bool {
     step.role != @baseline.steps[at].role or step.exits != @baseline.steps[at].exits
   }
 
-  @plan != @baseline
+  not @changed_steps().is_empty()
 }
 
 // The plan with the baseline's numbers, and with its own names and settings.
@@ -50,7 +51,7 @@ pub fn Study.put_back(self) -> Plan {
       and identical(step.exits, @baseline.steps[at].exits)
   }
 
-  @baseline
+  @plan.with_numbers_of(@baseline)
 }
 
 // A new number is a what-if. Any other change is made to the baseline too, so that putting the
@@ -153,7 +154,8 @@ fn change_exits(edit plan: Plan, at: Size, change: fn(edit Split)) {
 pub fn Study.changed_steps(self) -> List<Size> {
   var positions = List<Size>()
   for at, step in @plan.steps {
-    if step != @baseline.steps[at] { positions.push(at) }
+    was = @baseline.steps[at]
+    if step.role != was.role or step.exits != was.exits { positions.push(at) }
   }
 
   positions
