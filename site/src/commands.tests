@@ -27,3 +27,10 @@ test "a question mark opens the help" {
   tab.press("?")
   expect tab.is_visible(role(:heading, "How it works"))
 }
+
+test "the shortcut for finding a step works straight after a number is typed" {
+  tab = open_tab("/")
+  tab.type("Minutes a call", "4")
+  tab.press("ctrl+k")
+  expect tab.count(css("dialog")) == 1
+}
