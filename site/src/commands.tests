@@ -34,3 +34,14 @@ test "the shortcut for finding a step works straight after a number is typed" {
   tab.press("ctrl+k")
   expect tab.count(css("dialog")) == 1
 }
+
+test "opening a dialog saves any entry that's pending, and the dialog stays open" {
+  field = each("Minutes a call", "Share to Resolved")
+  opener = each("ctrl+k", "How it works", "Add a step", "Add a route")
+  tab = open_tab("/")
+  tab.type(field, "4")
+  if opener == "ctrl+k" { tab.press(opener) } else { tab.click(opener) }
+  expect tab.count(css("dialog")) == 1
+  tab.press("escape")
+  expect tab.has_text(css(".changes"), "→ 4")
+}
