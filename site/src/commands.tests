@@ -1,4 +1,4 @@
-import test_tabs { css, open_tab, role }
+import test_tabs { css, open_tab, role, wait }
 import ./views/browsing { centered }
 
 with test_tabs
@@ -44,4 +44,12 @@ test "opening a dialog saves any entry that's pending, and the dialog stays open
   expect tab.count(css("dialog")) == 1
   tab.press("escape")
   expect tab.has_text(css(".changes"), "→ 4")
+}
+
+test "the search follows a plan that another tab opens" {
+  (first, second) = (open_tab("/"), open_tab("/"))
+  first.press("ctrl+k")
+  browsing.open_example(second, "Start from scratch")
+  wait(1s)
+  expect first.texts(role(:option)) == ["Main menu", "Main number", "Resolved", "Hung up"]
 }
