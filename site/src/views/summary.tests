@@ -20,3 +20,10 @@ test "a menu has callers and repeat visits, but no work" {
   center(tab, "Main menu")
   expect centered(tab) == "Main menu" and figures(tab) == ["12,020", "1,802"]
 }
+
+test "a single call is written in the singular" {
+  tab = open_tab("/")
+  center(tab, "Sales number")
+  browsing.enter(tab, "New callers a week", "1")
+  expect tab.texts(css(".summary .note"))[1] == "1 call in all"
+}
