@@ -47,7 +47,7 @@ view TrafficFigures(traffic: Traffic) {
     }
   </Figure>
   <Figure label="Repeat visits" figure={wording.count(traffic.repeats)}>
-    "{wording.count(traffic.calls())} calls in all"
+    "{wording.calls(traffic.calls())} in all"
   </Figure>
 }
 
