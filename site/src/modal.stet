@@ -16,7 +16,9 @@ var requested_at = 0
 
 // A change to the plan closes the dialog, since the step that it's about may have moved or gone.
 // The search and the help aren't about one step.
-live is_outdated = @requested_at != workspace.revision and @requested is not some(:find_step | :help)
+live is_outdated =
+  @requested_at != workspace.revision and @requested is not some(:find_step | :help)
+
 pub live current = if @is_outdated { none } else { @requested }
 
 pub fn open(modal: Modal) {
