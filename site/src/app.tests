@@ -41,6 +41,17 @@ test "a slider is dragged with the pointer, and one Undo takes it back" {
   expect tab.value("Share to Complaints") == "8.0" and tab.is_disabled("Undo")
 }
 
+test "every view follows a change to a smaller plan, and back" {
+  tab = open_tab("/")
+  follow_in(tab, "Complaints")
+  tab.click(role(:tab, each("Streams", "Switchboard", "Staffing")))
+  before = tab.texts(css("main"))
+  browsing.open_example(tab, "The City Hall runaround")
+  expect tab.has_text(css(".panel"), "Front desk")
+  tab.click("Undo")
+  expect tab.texts(css("main")) == before
+}
+
 // Every team passes calls to four others, all over the plan.
 fn largest_study() -> Study {
   teams = max_steps - 2

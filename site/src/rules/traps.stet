@@ -70,6 +70,7 @@ fn search(plan: Plan, next: [List<Size>], from: Size) -> List<Size> {
 
   claim is_all_onward(plan, from, result)
 
+  // No route leads out of range, but the proof of the search needs a closure that never panics.
   graph.reachable([from], step => next.get(step) else []).keys()
 }
 

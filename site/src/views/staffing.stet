@@ -78,7 +78,7 @@ view Cell(row: TeamRow, field: Text) {
     "repeats" => <Figure text={row.repeats.map(wording.count)}/>
     "answered" => <Figure text={row.answered.map(wording.count)}/>
     "hours" => <Figure text={row.hours.map(wording.tenths)}/>
-    "needs" => if workspace.forecast.outcomes.get(row.at)?.workload is some(work) {
+    "needs" => if workspace.forecast.outcomes[row.at].workload is some(work) {
       <strong class.danger={work.exceeds(row.staff)}>{wording.tenths(work.people)}</strong>
     } else {
       <span class="badge danger">"Trap"</span>

@@ -68,8 +68,8 @@ view Cords(is_downward: Bool, order: [Size], flows: [Stream], ...svg) {
     ...
   >
     for stream in flows key (stream.link.from, stream.link.exit) {
-      from = order.find(stream.link.from) else continue
-      to = order.find(stream.link.route.to) else continue
+      from = order.find(stream.link.from) else panic("every step has a jack")
+      to = order.find(stream.link.route.to) else panic("every step has a jack")
       if (to > from) != is_downward { continue }
       <path
         class="cord passage-{stream.passage.name}"

@@ -5,7 +5,7 @@ import ../workspace
 
 pub view TrailBar() {
   live trail = workspace.trail
-  live links = @trail.links(workspace.plan) else []
+  live links = @trail.links(workspace.plan) else panic("the trail is fitted to the plan")
   live counts = @trail.calls(workspace.plan, workspace.forecast)
 
   <section class="trail" class.unstarted={@links.is_empty()} aria-label="Trail">
