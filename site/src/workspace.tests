@@ -109,3 +109,17 @@ test "the page goes on working when the browser has no room to save" {
   tab.reload()
   expect tab.is_visible("1.8 people short")
 }
+
+test "the tab's plan is kept when the browser's copy can't be updated, or has been wiped" {
+  tab = open_tab("/")
+  browsing.open_example(tab, "The City Hall runaround")
+  match each("full", "wiped", "damaged") {
+    "full" => tab.set_storage_full(true)
+    "wiped" => tab.store(:local, "study", none, is_heard: false)
+    else => tab.store(:local, "study", "junk", is_heard: false)
+  }
+
+  enter(tab, "Minutes a call", "3")
+  enter(tab, "People on the team", "2")
+  expect centered(tab) == "Front desk" and tab.is_visible("0.3 people short")
+}
