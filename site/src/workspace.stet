@@ -13,6 +13,8 @@ import ./rules/trail { Direction, Trail }
 // The trail and the pins name routes by position, so Undo has to bring them back with their study.
 data Snapshot { study: Study, trail: Trail, pins: Pins }
 
+type OutOfDate {}
+
 var history = undo.History<Snapshot>.new(200)
 
 // This goes up at every change to the study.
@@ -131,18 +133,25 @@ fn commit(next: Study) -> ignorable Bool {
 }
 
 // A tab that the browser has frozen doesn't hear of other tabs' saves. So this replaces the saved
-// study only if it's still the one that `next` was made from.
+// study only if it's still the one that `next` was made from, or there's none that can be read.
 fn show(next: Study) -> ignorable Bool {
   seen = copy @study
-  is_saved = @saved.change(newest => {
-    if newest != seen { return false }
+  @saved.change(newest => {
+    if newest != seen { fail OutOfDate {} }
     newest = next
-    true
-  })
+  }) catch OutOfDate(_) {
+    if @saved.found is not none {
+      @was_out_of_date = true
+      adopt_outside_change()
+      return false
+    }
 
-  @was_out_of_date = not is_saved
-  if is_saved { start_revision() } else { adopt_outside_change() }
-  is_saved
+    @saved.set(next)
+  }
+
+  @was_out_of_date = false
+  start_revision()
+  true
 }
 
 fn adopt_outside_change() {

@@ -122,4 +122,5 @@ test "the tab's plan is kept when the browser's copy can't be updated, or has be
   enter(tab, "Minutes a call", "3")
   enter(tab, "People on the team", "2")
   expect centered(tab) == "Front desk" and tab.is_visible("0.3 people short")
+  expect tab.stored(:local, "study")?.contains("City Hall") == true
 }
