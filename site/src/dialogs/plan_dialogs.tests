@@ -1,18 +1,7 @@
-import test_tabs { BrowserTab, css, open_tab, role }
-import ../views/browsing { center, centered, enter, figures, open_example, pick_from_plan_menu }
+import test_tabs { css, open_tab, role }
+import ../views/browsing { center, centered, downloaded_plan, drop_plan, enter, figures, open_example, pick_from_plan_menu }
 
 with test_tabs
-
-fn downloaded_plan(tab: BrowserTab) -> Text {
-  pick_from_plan_menu(tab, "Download")
-  tab.downloads()[0].text()
-}
-
-fn drop_plan(tab: BrowserTab, text: Str) {
-  pick_from_plan_menu(tab, "New or open…")
-  tab.add_file("plan.json", "application/json", text.bytes)
-  tab.drop_files(css(".drop"), ["plan.json"])
-}
 
 test "a plan is built from scratch" {
   tab = open_tab("/")

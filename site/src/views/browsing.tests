@@ -50,3 +50,14 @@ pub fn open_example(tab: BrowserTab, name: Str) {
   pick_from_plan_menu(tab, "New or open…")
   tab.click(css("dialog strong", text: name))
 }
+
+pub fn downloaded_plan(tab: BrowserTab) -> Text {
+  pick_from_plan_menu(tab, "Download")
+  tab.downloads()[0].text()
+}
+
+pub fn drop_plan(tab: BrowserTab, text: Str) {
+  pick_from_plan_menu(tab, "New or open…")
+  tab.add_file("plan.json", "application/json", text.bytes)
+  tab.drop_files(css(".drop"), ["plan.json"])
+}

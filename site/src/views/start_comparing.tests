@@ -1,0 +1,46 @@
+import test_tabs { BrowserTab, css, open_tab }
+import ./browsing { center, downloaded_plan, drop_plan, enter, open_example }
+
+with test_tabs
+
+fn with_help_desk() -> BrowserTab {
+  tab = open_tab("/")
+  open_example(tab, "Start from scratch")
+  tab.click("Add a step")
+  tab.type("Passes its calls to", "Resolved")
+  enter(tab, "Name", "Help desk")
+  enter(tab, "Share to Help desk", "80")
+  center(tab, "Help desk")
+  enter(tab, "Minutes a call", "9")
+  tab
+}
+
+fn hours(tab: BrowserTab) -> Text { tab.texts(css("nav .hours")).join(" ") }
+
+fn shows_a_comparison(tab: BrowserTab) -> Bool {
+  tab.is_visible("What if") or tab.is_visible("Put back") or tab.count(css(".shift")) > 0
+}
+
+test "a new plan's first numbers aren't a what-if, and are what Put back returns to" {
+  set_time_limit(120s)
+  tab = with_help_desk()
+  match each("straight away", "after a reload", "from a file") {
+    "after a reload" => tab.reload()
+    "from a file" => {
+      text = downloaded_plan(tab)
+      open_example(tab, "The swamped billing team")
+      drop_plan(tab, text)
+    }
+    else => {}
+  }
+
+  expect hours(tab) == "120.0 h" and not shows_a_comparison(tab)
+  tab.click("Start comparing")
+  enter(tab, "Minutes a call", "12")
+  expect hours(tab) == "160.0 h" and tab.texts(css(".overall .shift")) == ["+40.0 h"]
+
+  tab.click("Put back")
+  expect hours(tab) == "120.0 h" and tab.value("Minutes a call") == "9"
+  center(tab, "Main menu")
+  expect tab.value("Share to Help desk") == "80.0"
+}
