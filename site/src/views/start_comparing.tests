@@ -1,4 +1,6 @@
+import random
 import test_tabs { BrowserTab, css, open_tab }
+import ../rules/random_plans { pick }
 import ./browsing { center, downloaded_plan, drop_plan, enter, open_example }
 
 with test_tabs
@@ -43,4 +45,55 @@ test "a new plan's first numbers aren't a what-if, and are what Put back returns
   expect hours(tab) == "120.0 h" and tab.value("Minutes a call") == "9"
   center(tab, "Main menu")
   expect tab.value("Share to Help desk") == "80.0"
+}
+
+type Entry = minutes | people | callers | typed_share | dragged_share | new_team | undo | reload
+
+fn make(tab: BrowserTab, entry: Entry, number: Int) {
+  match entry {
+    :minutes | :people => {
+      center(tab, "Help desk")
+      enter(
+        tab,
+        if entry == :minutes { "Minutes a call" } else { "People on the team" },
+        "{number}",
+      )
+    }
+    :callers => {
+      center(tab, "Main number")
+      enter(tab, "New callers a week", "{number}")
+    }
+    :typed_share | :dragged_share => {
+      center(tab, "Main menu")
+      field = if entry == :typed_share { "Share" } else { "Slide the share" }
+      enter(tab, "{field} to Help desk", "{number}")
+    }
+    :new_team => {
+      center(tab, "Main menu")
+      tab.click("Add a step")
+      enter(tab, "Name", "Team {number}")
+    }
+    :undo => if tab.is_enabled("Undo") { tab.click("Undo") }
+    :reload => tab.reload()
+  }
+}
+
+test "whatever goes into a new plan is compared with nothing, and then becomes the baseline" {
+  set_time_limit(120s)
+  var rng = random.new(u64(each(0..3)))
+  tab = with_help_desk()
+  tab.reload()
+  var entries: List<Entry> = Entry.all
+  rng.shuffle(edit entries)
+  for number, entry in entries {
+    make(tab, entry, 10 + number)
+    expect not shows_a_comparison(tab)
+  }
+
+  entered = tab.texts(css("nav button"))
+  tab.click("Start comparing")
+  make(tab, pick(edit rng, [Entry.minutes, :callers, :typed_share]), 50)
+  expect shows_a_comparison(tab)
+  tab.click("Put back")
+  expect tab.texts(css("nav button")) == entered
 }
