@@ -9,6 +9,7 @@ import ./views/explorer { Explorer, Legend }
 import ./views/origin_lists { OriginLists }
 import ./views/roster { Roster }
 import ./views/staffing { Staffing }
+import ./views/start_comparing { StartComparing }
 import ./views/summary { Summary }
 import ./views/switchboard { Switchboard }
 import ./views/toolbar { Toolbar }
@@ -28,6 +29,7 @@ view Page() {
     <Roster class="roster"/>
     <Stage/>
     <Editor class="editor" key={workspace.center} at={workspace.center}/>
+    if workspace.study.is_draft { <StartComparing class="dock"/> }
     if workspace.study.is_what_if() { <WhatIf class="dock"/> }
     <OpenDialog/>
     <tooltips.Tooltips/>

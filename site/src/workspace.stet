@@ -108,6 +108,8 @@ pub fn keep() { commit(Study(@plan)) }
 
 pub fn put_back() { commit(Study(@study.put_back())) }
 
+pub fn start_comparing() { commit(Study(@plan)) }
+
 pub fn step_back() {
   var snapshot = current_snapshot()
   if @history.undo(edit snapshot) { restore(snapshot) }

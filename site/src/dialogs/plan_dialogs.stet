@@ -62,7 +62,7 @@ pub view OpenPlan() {
       <Choice
         name="Start from scratch"
         detail="One line and one menu, ready for your teams."
-        on.click={open(Study(examples.starter()))}
+        on.click={open(Study.draft(examples.starter()))}
       />
       <Choice
         name="The swamped billing team"

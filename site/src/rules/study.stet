@@ -16,8 +16,14 @@ pub type Change =
 
 // The two plans have the same steps and routes. The baseline's names and settings aren't used, and
 // may differ in a file that was edited by hand.
-pub type Study { pub readonly plan: Plan, pub readonly baseline: Plan }
-  where have_same_shape(plan, baseline)
+pub type Study {
+  pub readonly plan: Plan,
+  pub readonly baseline: Plan,
+  // A plan that's started from scratch is a draft, until the person starts comparing.
+  pub readonly is_draft: Bool = false,
+} where have_same_shape(plan, baseline)
+  // So a draft has no what-if, and no gains or losses.
+  claim if @is_draft { @baseline == @plan }
 
 pub Study is Json
 
@@ -28,15 +34,23 @@ pub fn have_same_shape(plan: Plan, other: Plan) -> Bool {
 }
 
 pub fn Study.new(plan: Plan) -> Study {
-  claim identical(result.plan, plan) and identical(result.baseline, plan)
+  claim identical(result.plan, plan) and identical(result.baseline, plan) and not result.is_draft
 
   Study { plan, baseline: plan }
+}
+
+pub fn Study.draft(plan: Plan) -> Study {
+  claim identical(result.plan, plan) and result.is_draft
+
+  Study { plan, baseline: plan, is_draft: true }
 }
 
 pub fn Study.is_what_if(self) -> Bool {
   claim result == any at, step in @plan.steps {
     step.role != @baseline.steps[at].role or step.exits != @baseline.steps[at].exits
   }
+
+  claim if @is_draft { not result }
 
   not @changed_steps().is_empty()
 }
@@ -54,11 +68,15 @@ pub fn Study.put_back(self) -> Plan {
   @plan.with_numbers_of(@baseline)
 }
 
-// A new number is a what-if. Any other change is made to the baseline too, so that putting the
-// numbers back never loses a step or a route.
+// A new number is a what-if, except in a draft. Any other change is made to the baseline too, so
+// that putting the numbers back never loses a step or a route.
 pub fn Study.after(self, change: Change) -> Study {
+  claim result.is_draft == @is_draft
+
   // "Put back" relies on this.
-  claim if change is :set_exits(_, _) | :set_role(_, _) { identical(result.baseline, @baseline) }
+  claim if not @is_draft and change is :set_exits(_, _) | :set_role(_, _) {
+    identical(result.baseline, @baseline)
+  }
 
   // A new number goes to its own step, and changes nothing else.
   claim if change is :set_exits(at, exits) {
@@ -90,8 +108,9 @@ pub fn Study.after(self, change: Change) -> Study {
 
   is_number = change is :set_exits(_, _) | :set_role(_, _)
   Study {
+    ..self,
     plan: changed(@plan, change),
-    baseline: if is_number { @baseline } else { changed(@baseline, change) },
+    baseline: if is_number and not @is_draft { @baseline } else { changed(@baseline, change) },
   }
 }
 

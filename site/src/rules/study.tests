@@ -96,3 +96,9 @@ test "a saved study is refused if a step loses its calls, or a number is out of 
   broken = plan.replace(sound, damaged)
   expect saved(plan, plan) is not none and saved(broken, broken) is none
 }
+
+test "a saved draft is refused if it has a what-if" {
+  (steady, moved) = (json.encode(Study(what_if().plan)), json.encode(what_if()))
+  expect json.try_decode<Study>(steady.replace(`draft":false`, `draft":true`))?.is_draft == true
+  expect json.try_decode<Study>(moved.replace(`draft":false`, `draft":true`)) is none
+}

@@ -97,3 +97,43 @@ test "whatever goes into a new plan is compared with nothing, and then becomes t
   tab.click("Put back")
   expect tab.texts(css("nav button")) == entered
 }
+
+test "only a new plan waits to be compared, and Undo takes back the press" {
+  tab = open_tab("/")
+  expect not tab.is_visible("Start comparing")
+  open_example(tab, "Start from scratch")
+  expect tab.has_text(css(".dock p"), "make them the baseline")
+  tab.click("Start comparing")
+  expect not tab.is_visible("Start comparing")
+  tab.click("Undo")
+  center(tab, "Main number")
+  enter(tab, "New callers a week", "500")
+  expect tab.is_visible("Start comparing") and not shows_a_comparison(tab)
+}
+
+// This is as the page wrote it before there were drafts, with a what-if of 9 minutes for 6.
+fn earlier_save() -> Text {
+  plan = [
+    `{"title":"New plan","hours_per_person":30,"steps":[`,
+    `{"name":"Line","role":{"line":1000},"exits":{"routes":[`,
+    `{"to":1,"label":"","is_overflow":false},{"to":2,"label":"","is_overflow":false}],`,
+    `"shares":[800,200]}},`,
+    `{"name":"Help desk","role":{"team":{"minutes":9,"staff":5}},"exits":{"routes":[`,
+    `{"to":2,"label":"","is_overflow":false}],"shares":[1000]}},`,
+    `{"name":"Resolved","role":"ending"}]}`,
+  ].join("")
+  `{"plan":` + plan + `,"baseline":` + plan.replace(`"minutes":9`, `"minutes":6`) + "}"
+}
+
+test "a plan or a file that was saved earlier has its figures, and compares straight away" {
+  tab = open_tab("/")
+  if each(true, false) {
+    drop_plan(tab, earlier_save())
+  } else {
+    tab.store(:local, "study", earlier_save())
+    tab.reload()
+  }
+
+  expect hours(tab) == "120.0 h" and tab.texts(css(".overall .shift")) == ["+40.0 h"]
+  expect not tab.is_visible("Start comparing")
+}

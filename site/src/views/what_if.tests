@@ -89,5 +89,6 @@ test "a name or a setting that was edited in the file isn't a what-if, and isn't
 
   enter(tab, "Minutes a call", "4")
   tab.click("Put back")
-  expect tab.stored(:local, "study") == `{"plan":` + plan + `,"baseline":` + plan + "}"
+  expect tab.stored(:local, "study")
+    == `{"plan":` + plan + `,"baseline":` + plan + `,"is_draft":false}`
 }

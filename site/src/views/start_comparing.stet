@@ -1,0 +1,11 @@
+// What a draft has in place of a what-if.
+import ../workspace
+
+pub view StartComparing(...section) {
+  <section aria-label="New plan" ...>
+    <p class="muted">
+      "Once your numbers are in, make them the baseline to see what each change adds or saves."
+    </p>
+    <button class="small primary" on.click={workspace.start_comparing()}>"Start comparing"</button>
+  </section>
+}
