@@ -1,4 +1,4 @@
-import test_tabs { css, open_tab }
+import test_tabs { BrowserTab, css, open_tab }
 import ../views/browsing { center, enter, figures, follow_in, shares_to }
 
 with test_tabs
@@ -70,4 +70,51 @@ test "if the other routes are all pinned, the oldest pin gives way to a removed 
   browsing.remove_route(tab, "Self-served")
   expect shares_to(tab, ["Tech support", "Main menu", "Hung up"]) == ["68.0", "29.0", "3.0"]
   expect browsing.pinned(tab) == ["Tech support", "Hung up"] and not tab.is_visible("Put back")
+}
+
+fn expect_removal_is_refused(tab: BrowserTab, to: Str) {
+  before = tab.stored(:local, "study")
+  browsing.remove_route(tab, to)
+  expect tab.stored(:local, "study") == before
+  expect tab.has_text(css("dialog [role=alert]"), "Keep it or put it back first")
+  tab.click("Cancel")
+}
+
+test "a route that only the what-if has closed can't be removed until that's kept" {
+  tab = open_tab("/")
+  center(tab, "Fault menu")
+  enter(tab, "Share to Self-served", "0")
+  expect_removal_is_refused(tab, "Self-served")
+  expect tab.texts(css(".overall .shift")) == ["+266.3 h"]
+
+  if each("Put back", "Keep") == "Put back" {
+    tab.click("Put back")
+    expect shares_to(tab, ["Tech support", "Self-served", "Main menu", "Hung up"])
+      == ["68.0", "22.0", "7.0", "3.0"]
+    expect tab.texts(css("nav .total b")) == ["1,984.6 h"]
+  } else {
+    tab.click("Keep")
+    browsing.remove_route(tab, "Self-served")
+    expect shares_to(tab, ["Tech support", "Main menu", "Hung up"]) == ["87.2", "9.0", "3.8"]
+    expect tab.texts(css("nav .total b")) == ["2,251.0 h"] and not tab.is_visible("Put back")
+  }
+}
+
+test "during a what-if at another step, only a route at 0% in both plans can be removed" {
+  tab = open_tab("/")
+  center(tab, "Sales")
+  enter(tab, "Minutes a call", "14")
+  center(tab, "Fault menu")
+  expect_removal_is_refused(tab, "Self-served")
+
+  center(tab, "Engineers")
+  tab.click("Add a route")
+  tab.type("Goes to", "Sales")
+  tab.click("Add")
+  enter(tab, "Share to Sales", "5")
+  expect_removal_is_refused(tab, "Sales")
+  tab.click("Undo")
+  browsing.remove_route(tab, "Sales")
+  expect tab.texts(css(".share strong")) == ["Resolved", "Billing"]
+  expect tab.texts(css(".overall .shift")) == ["+352.7 h"]
 }
