@@ -1,5 +1,7 @@
 import test_tabs { css, open_tab, role }
-import ../views/browsing { center, centered, downloaded_plan, drop_plan, enter, figures, open_example, pick_from_plan_menu }
+import ../views/browsing {
+  center, centered, downloaded_plan, drop_plan, enter, figures, open_example, pick_from_plan_menu,
+}
 
 with test_tabs
 

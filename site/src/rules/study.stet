@@ -78,6 +78,11 @@ pub fn Study.after(self, change: Change) -> Study {
     identical(result.baseline, @baseline)
   }
 
+  // Whatever is done during a what-if, "Put back" gives each share and number the value that it had
+  // before, or the one that it was added with.
+  claim if @is_what_if() { keeps_numbers(@baseline, result.baseline, change) }
+  claim if change is :add_step(step) { identical(result.baseline.steps, @baseline.steps + [step]) }
+
   // A new number goes to its own step, and changes nothing else.
   claim if change is :set_exits(at, exits) {
     differs_only_at(@plan, result.plan, at)
@@ -111,6 +116,30 @@ pub fn Study.after(self, change: Change) -> Study {
     ..self,
     plan: changed(@plan, change),
     baseline: if is_number and not @is_draft { @baseline } else { changed(@baseline, change) },
+  }
+}
+
+// Whether each step and route that's left after `change` has the numbers that it had.
+spec fn keeps_numbers(before: Plan, after: Plan, change: Change) -> Bool {
+  every at, step in before.steps {
+    if change is :remove_step(removed, _) {
+      at == removed
+        or has_numbers_of(step, after.steps[if at > removed { at - 1 } else { at }], at, change)
+    } else {
+      has_numbers_of(step, after.steps[at], at, change)
+    }
+  }
+}
+
+spec fn has_numbers_of(before: Step, after: Step, at: Int, change: Change) -> Bool {
+  if not identical(after.role, before.role) { return false }
+  was = before.exits else return after.exits is none
+  now = after.exits else return false
+  match change {
+    :add_route(from, _) if from == at => now.shares == was.shares + [0]
+    :remove_route(from, exit, _) if from == at and now.routes != was.routes =>
+      now.shares == was.shares.without(exit)
+    else => now.shares == was.shares
   }
 }
 
