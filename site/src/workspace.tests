@@ -70,6 +70,7 @@ test "no edit replaces a save that its tab hasn't seen, and the tab catches up" 
   )
   tab = open_tab("/")
   tab.type("Slide the share to Resolved", "50")
+  if change == :removed_route { tab.click("Keep") }
   if change == :button("Redo") { tab.click("Undo") }
 
   newer = json.encode(Study(examples.runaround()))

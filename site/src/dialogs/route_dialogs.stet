@@ -1,6 +1,7 @@
 // Adding, changing and removing a step's routes.
 import ../modal
 import ../rules/split { Route }
+import ../rules/study { Change }
 import ../workspace
 import ./parts { FormDialog, StepSelect }
 
@@ -13,7 +14,13 @@ pub view NewRoute(at: Size) {
 }
 
 pub view EditRoute(at: Size, exit: Size) {
+  var is_refused = false
   live links = workspace.plan.links_from(at)
+
+  fn remove() {
+    removal: Change = :remove_route(at, exit, workspace.pins.at(at))
+    if workspace.study.allows(removal) { workspace.apply(removal) } else { @is_refused = true }
+  }
 
   <RouteForm
     at={at}
@@ -22,13 +29,12 @@ pub view EditRoute(at: Size, exit: Size) {
     on.save={workspace.apply(:reroute(at, exit, value))}
   >
     if @links.size > 1 {
-      <button
-        type="button"
-        class="danger end"
-        on.click={workspace.apply(:remove_route(at, exit, workspace.pins.at(at)))}
-      >
-        "Remove route"
-      </button>
+      <button type="button" class="danger end" on.click={remove()}>"Remove route"</button>
+    }
+    if @is_refused {
+      <p class="alert warning" role="alert">
+        "Removing this route would change the baseline of your what-if. Keep the what-if or put it back first."
+      </p>
     }
   </RouteForm>
 }

@@ -56,6 +56,7 @@ test "a removed route's share goes to the routes that aren't pinned" {
   tab = open_tab("/")
   center(tab, "Fault menu")
   tab.type("Slide the share to Tech support", "84")
+  tab.click("Keep")
   browsing.remove_route(tab, "Self-served")
   expect shares_to(tab, ["Tech support", "Main menu", "Hung up"]) == ["84.0", "11.2", "4.8"]
 }
@@ -76,7 +77,7 @@ fn expect_removal_is_refused(tab: BrowserTab, to: Str) {
   before = tab.stored(:local, "study")
   browsing.remove_route(tab, to)
   expect tab.stored(:local, "study") == before
-  expect tab.has_text(css("dialog [role=alert]"), "Keep it or put it back first")
+  expect tab.has_text(css("dialog [role=alert]"), "Keep the what-if or put it back first")
   tab.click("Cancel")
 }
 

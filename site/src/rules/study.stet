@@ -68,9 +68,17 @@ pub fn Study.put_back(self) -> Plan {
   @plan.with_numbers_of(@baseline)
 }
 
+// Removing a route divides its share among the others, which would rewrite a what-if's baseline.
+pub fn Study.allows(self, change: Change) -> Bool {
+  :remove_route(at, exit, _) = change else return true
+  not @is_what_if()
+    or (@plan.links_from(at)[exit].share == 0 and @baseline.links_from(at)[exit].share == 0)
+}
+
 // A new number is a what-if, except in a draft. Any other change is made to the baseline too, so
 // that putting the numbers back never loses a step or a route.
 pub fn Study.after(self, change: Change) -> Study {
+  require @allows(change)
   claim result.is_draft == @is_draft
 
   // "Put back" relies on this.

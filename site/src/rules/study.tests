@@ -21,9 +21,17 @@ test "the baseline gains a new step and route, and keeps its own shares" {
   expect study.baseline.links_from(1).map(link => link.share) == [600, 400, 0]
 }
 
-test "a what-if ends when what it changed is removed" {
+test "a what-if ends when the step that it changed is removed" {
   expect not what_if().after(:remove_step(1, 2)).is_what_if()
-  expect not what_if().after(:remove_route(1, 0, [])).is_what_if()
+}
+
+test "a what-if lets a route go only if it has no share in either plan" {
+  (was, now, is_allowed) = each((0, 0, true), (0, 1, false), (1, 0, false), (1, 1, false))
+  plan = plan_of([line(100, 1), menu([(was, 2), (100 - was, 2)]), ending()])
+  study = Study(plan).after(:set_exits(1, exits([(now, 2), (100 - now, 2)])))
+  removal: Change = :remove_route(1, 0, [])
+  expect study.after(:set_role(0, :line(200))).allows(removal) == is_allowed
+  expect Study(study.plan).allows(removal) and Study.draft(study.plan).allows(removal)
 }
 
 // One of each change that the page could make to the step `at`.
@@ -56,7 +64,7 @@ test "the baseline is the plan as it would be if no number had been changed" (se
   var without_numbers = study
   for _ in 0..12 {
     at: Size = rng.below(study.plan.steps.size)
-    changes = possible_changes(edit rng, study.plan, at)
+    changes = possible_changes(edit rng, study.plan, at).filter(it => study.allows(it))
     change = pick(edit rng, changes)
     study = study.after(change)
     if change is not :set_exits(_, _) | :set_role(_, _) {
