@@ -1,6 +1,9 @@
 // What becomes of the plan that another one replaces.
-import test_tabs { BrowserTab, css, open_tab }
-import ../views/browsing { enter, figures, open_example, pick_from_plan_menu }
+import random
+import test_tabs { BrowserTab, css, open_blank_tab, open_tab }
+import ../views/browsing {
+  downloaded_plan, drop_plan, enter, figures, open_example, pick_from_plan_menu,
+}
 
 with test_tabs
 
@@ -29,4 +32,59 @@ test "an edited plan outlasts a look at an example, a new plan and a reload" {
   expect figures(tab)[2] == "174.3" and tab.texts(css(".overall .shift")) == ["−174.3 h"]
   tab.click("Put back")
   expect tab.value("Minutes a call") == "8" and figures(tab)[2] == "348.6"
+}
+
+type Source = scratch | harbor | city_hall | file | set_aside
+
+fn open_from(tab: BrowserTab, source: Source, file: Str) {
+  match source {
+    :scratch => open_example(tab, "Start from scratch")
+    :harbor => open_example(tab, "The swamped billing team")
+    :city_hall => open_example(tab, "The City Hall runaround")
+    :file => drop_plan(tab, file)
+    :set_aside => bring_back(tab)
+  }
+}
+
+// Every plan that comes with the page has a main menu.
+fn edit_plan(tab: BrowserTab, number: Int) {
+  browsing.center(tab, "Main menu")
+  tab.click("Add a step")
+  enter(tab, "Name", "Team {number}")
+  enter(tab, "Share to Team {number}", "{number}")
+}
+
+// A download has the whole of a plan, so this knows each plan by its file.
+test "however plans are opened, the last edited one that was replaced comes back exactly" {
+  set_time_limit(120s)
+  var rng = random.new(u64(each(0..3)))
+  tab = open_tab("/")
+  edit_plan(tab, 50)
+  file = downloaded_plan(tab)
+  var aside = file, is_edited = false
+  open_example(tab, "Start from scratch")
+
+  var sources: List<Source> = Source.all
+  rng.shuffle(edit sources)
+  for round, source in sources {
+    if rng.chance(0.6) {
+      edit_plan(tab, 1 + round)
+      is_edited = true
+    }
+
+    (replaced, wanted) = (downloaded_plan(tab), copy aside)
+    open_from(tab, source, file)
+    if is_edited { aside = replaced }
+    is_edited = source is :file | :set_aside
+    if rng.chance(0.5) { tab.reload() }
+    if source == :set_aside { expect downloaded_plan(tab) == wanted }
+
+    // A copy of the browser shows what would come back, without disturbing this one.
+    other = open_blank_tab("copy {round}")
+    for key in tab.stored_keys(:local) { other.store(:local, key, tab.stored(:local, key)) }
+    other.visit("/")
+    bring_back(other)
+    expect downloaded_plan(other) == aside
+    other.close()
+  }
 }

@@ -53,7 +53,7 @@ pub fn open_example(tab: BrowserTab, name: Str) {
 
 pub fn downloaded_plan(tab: BrowserTab) -> Text {
   pick_from_plan_menu(tab, "Download")
-  tab.downloads()[0].text()
+  tab.downloads().last()?.text() else panic("a file was downloaded")
 }
 
 pub fn drop_plan(tab: BrowserTab, text: Str) {
