@@ -1,6 +1,7 @@
 // The plan that's open, where the person is in it, and what they can undo.
 import storage
 import extra/undo
+import ./rules/desk { Desk, is_edited }
 import ./rules/examples
 import ./rules/forecast { Forecast }
 import ./rules/origins { Origins }
@@ -11,9 +12,11 @@ import ./rules/study { Change, Study, have_same_shape }
 import ./rules/trail { Direction, Trail }
 
 // The trail and the pins name routes by position, so Undo has to bring them back with their study.
-data Snapshot { study: Study, trail: Trail, pins: Pins }
+data Snapshot { desk: Desk, trail: Trail, pins: Pins }
 
 type OutOfDate {}
+
+pub data NoRoom {}
 
 var history = undo.History<Snapshot>.new(200)
 
@@ -25,17 +28,19 @@ pub var was_out_of_date = false
 
 live saved = storage.slot(
   "study",
-  Study(examples.swamped_billing()),
+  Desk(Study(examples.swamped_billing())),
   on.outside_change: adopt_outside_change(),
 )
 
-var traced = first_trail(@saved.value.plan)
+var traced = first_trail(@saved.value.study().plan)
 pub var pins = Pins()
 
 // The plan whose positions those two refer to, for telling whether another tab has moved them.
-var marked_plan = @saved.value.plan
+var marked_plan = @saved.value.study().plan
 
-pub live study = @saved.value
+live desk = @saved.value
+pub live study = @desk.study()
+pub live set_aside = @desk.set_aside
 pub live is_save_unreadable = @saved.is_unreadable
 pub live plan = @study.plan
 pub live forecast = Forecast.of(@plan)
@@ -73,7 +78,7 @@ pub fn apply(change: Change) -> ignorable Bool {
     }
     :remove_route(at, exit, _) => {
       @traced = before.trail.without_route(at, exit)
-      @pins.remove_route(at, exit, before.study.plan, @plan)
+      @pins.remove_route(at, exit, before.desk.study().plan, @plan)
     }
     else => {}
   }
@@ -82,7 +87,7 @@ pub fn apply(change: Change) -> ignorable Bool {
 }
 
 // Makes a change as part of the last one, so that a single Undo takes back a whole drag.
-pub fn amend(change: Change) -> Bool { show(@study.after(change)) }
+pub fn amend(change: Change) -> Bool { show(@desk.after_edit(@study.after(change))) }
 
 // Adds a step, with a route to it from `source`. One that has no source is centered.
 pub fn add_step(step: Step, source: Size?) -> Bool {
@@ -97,8 +102,22 @@ pub fn add_step(step: Step, source: Size?) -> Bool {
   true
 }
 
+// Fails with NoRoom, and changes nothing, if the browser can't keep the plan that this would
+// replace.
 pub fn open(opened: Study) {
-  if not commit(opened) { return }
+  before = current_snapshot()
+  next = @desk.after_opening(opened)
+  if next != before.desk {
+    if not save(next) { return }
+    if @saved.has_failed and is_edited(before.desk.study()) {
+      @saved.set(before.desk)
+      fail NoRoom {}
+    }
+
+    @history.record(before)
+    start_revision()
+  }
+
   @traced = first_trail(opened.plan)
   @pins = Pins()
 }
@@ -120,10 +139,10 @@ pub fn step_forward() {
   if @history.redo(edit snapshot) { restore(snapshot) }
 }
 
-fn current_snapshot() -> Snapshot { Snapshot { study: @study, trail: @trail, pins: @pins } }
+fn current_snapshot() -> Snapshot { Snapshot { desk: @desk, trail: @trail, pins: @pins } }
 
 fn restore(snapshot: Snapshot) {
-  if not show(snapshot.study) { return }
+  if not show(snapshot.desk) { return }
   @traced = snapshot.trail
   @pins = snapshot.pins
 }
@@ -131,13 +150,19 @@ fn restore(snapshot: Snapshot) {
 fn commit(next: Study) -> ignorable Bool {
   if next == @study { return true }
   @history.record(current_snapshot())
-  show(next)
+  show(@desk.after_edit(next))
+}
+
+fn show(next: Desk) -> ignorable Bool {
+  if not save(next) { return false }
+  start_revision()
+  true
 }
 
 // A tab that the browser has frozen doesn't hear of other tabs' saves. So this replaces the saved
-// study only if it's still the one that `next` was made from, or there's none that can be read.
-fn show(next: Study) -> ignorable Bool {
-  seen = copy @study
+// desk only if it's still the one that `next` was made from, or there's none that can be read.
+fn save(next: Desk) -> Bool {
+  seen = copy @desk
   @saved.change(newest => {
     if newest != seen { fail OutOfDate {} }
     newest = next
@@ -152,7 +177,6 @@ fn show(next: Study) -> ignorable Bool {
   }
 
   @was_out_of_date = false
-  start_revision()
   true
 }
 

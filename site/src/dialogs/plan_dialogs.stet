@@ -4,6 +4,7 @@ import uploads
 import widgets/dialog
 import ../modal
 import ../plan_files
+import ../rules/desk { is_edited }
 import ../rules/examples
 import ../rules/plan { Name, WeeklyHours }
 import ../rules/study { Study }
@@ -38,7 +39,16 @@ pub view PlanSettings() {
 }
 
 pub view OpenPlan() {
-  var refused_file: Text? = none
+  var refusal: Text? = none
+
+  fn open(study: Study) {
+    workspace.open(study) catch workspace.NoRoom(_) {
+      @refusal = "This browser has no room to set {workspace.plan.title} aside, so nothing was opened. Download it before you clear anything to make room."
+      return
+    }
+
+    modal.close()
+  }
 
   action open_file(files: List<File>) {
     restart if running
@@ -47,7 +57,7 @@ pub view OpenPlan() {
     if await plan_files.read(file) is some(study) {
       open(study)
     } else {
-      @refused_file = Files.name(file)
+      @refusal = "{Files.name(file)} wasn't opened. It isn't a plan from this page, or it's been edited so that it breaks a rule."
     }
   }
 
@@ -55,10 +65,25 @@ pub view OpenPlan() {
     <div class="stack">
       <h2>"Open a plan"</h2>
       <p class="muted">
-        "This replaces {workspace.plan.title}. Undo brings it back until you leave or reload the page, or you can "
+        if not is_edited(workspace.study) {
+          "This replaces {workspace.plan.title}, which you haven't changed."
+        } else if workspace.set_aside is none {
+          "This sets {workspace.plan.title} aside, to bring back from here."
+        } else {
+          "This sets {workspace.plan.title} aside, in place of the one that's set aside now."
+        }
+        " You can "
         <button class="link" on.click={plan_files.download()}>"download it first"</button>
         "."
       </p>
+      if workspace.set_aside is some(study) {
+        <Choice
+          class="set-aside"
+          name={study.plan.title}
+          detail="The plan that was set aside, just as you left it."
+          on.click={open(study)}
+        />
+      }
       <Choice
         name="Start from scratch"
         detail="One line and one menu, ready for your teams."
@@ -80,19 +105,10 @@ pub view OpenPlan() {
           "Choose a file"
         </uploads.FileButton>
       </uploads.DropZone>
-      if @refused_file is some(name) {
-        <p class="alert danger" role="alert">
-          "{name} wasn't opened. It isn't a plan from this page, or it's been edited so that it breaks a rule."
-        </p>
-      }
+      if @refusal is some(reason) { <p class="alert danger" role="alert">{reason}</p> }
       <div class="row"><button class="end" on.click={modal.close()}>"Cancel"</button></div>
     </div>
   </dialog.Dialog>
-}
-
-fn open(study: Study) {
-  workspace.open(study)
-  modal.close()
 }
 
 view Choice(name: Str, detail: Str, ...button) {

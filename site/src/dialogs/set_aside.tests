@@ -1,9 +1,7 @@
 // What becomes of the plan that another one replaces.
 import random
-import test_tabs { BrowserTab, css, open_blank_tab, open_tab }
-import ../views/browsing {
-  downloaded_plan, drop_plan, enter, figures, open_example, pick_from_plan_menu,
-}
+import test_tabs { BrowserTab, css, open_blank_tab, open_tab, wait }
+import ../views/browsing { downloaded_plan, enter, figures, open_example, pick_from_plan_menu }
 
 with test_tabs
 
@@ -41,7 +39,11 @@ fn open_from(tab: BrowserTab, source: Source, file: Str) {
     :scratch => open_example(tab, "Start from scratch")
     :harbor => open_example(tab, "The swamped billing team")
     :city_hall => open_example(tab, "The City Hall runaround")
-    :file => drop_plan(tab, file)
+    :file => {
+      pick_from_plan_menu(tab, "New or open…")
+      tab.add_file("plan.json", "application/json", file.bytes)
+      tab.type(css("input[type=file]"), "plan.json")
+    }
     :set_aside => bring_back(tab)
   }
 }
@@ -87,4 +89,72 @@ test "however plans are opened, the last edited one that was replaced comes back
     expect downloaded_plan(other) == aside
     other.close()
   }
+}
+
+// Harbor Broadband is set aside with a what-if, and City Hall is open with another.
+fn with_two_edited_plans() -> BrowserTab {
+  tab = open_tab("/")
+  enter(tab, "Minutes a call", "4")
+  open_example(tab, "The City Hall runaround")
+  enter(tab, "Minutes a call", "3")
+  tab
+}
+
+test "nothing is set aside until a plan has been edited" {
+  tab = open_tab("/")
+  for name in ["The City Hall runaround", "Start from scratch", "The swamped billing team"] {
+    open_example(tab, name)
+  }
+
+  expect offered(tab) is none
+}
+
+test "Undo takes back a whole opening, so that it loses neither plan" {
+  tab = with_two_edited_plans()
+  before = tab.stored(:local, "study")
+  open_from(tab, each(:set_aside, :scratch), "")
+  expect offered(tab) == "City Hall"
+  tab.click("Undo")
+  expect tab.stored(:local, "study") == before and offered(tab) == "Harbor Broadband"
+  tab.click("Redo")
+  tab.reload()
+  expect offered(tab) == "City Hall"
+}
+
+test "with no room to set a plan aside, the page says so and replaces nothing" {
+  set_time_limit(120s)
+  tab = with_two_edited_plans()
+  (before, file) = (tab.stored(:local, "study"), downloaded_plan(tab))
+  tab.set_storage_full(true)
+  open_from(tab, each(Source.all), file)
+  expect tab.has_text(css("dialog .alert"), "no room to set City Hall aside")
+  tab.click("Cancel")
+  expect tab.stored(:local, "study") == before and downloaded_plan(tab) == file
+  expect offered(tab) == "Harbor Broadband"
+  tab.click("Undo")
+  expect tab.value("Minutes a call") == "6"
+}
+
+test "a plan that hasn't been edited needs no room" {
+  tab = open_tab("/")
+  tab.set_storage_full(true)
+  open_example(tab, "The City Hall runaround")
+  expect tab.is_visible("City Hall") and tab.count(css("dialog")) == 0
+}
+
+test "tabs share the plan that's set aside, and one that slept can't erase it" {
+  (first, second) = (open_tab("/"), open_tab("/"))
+  enter(first, "Minutes a call", "4")
+  open_example(first, "The swamped billing team")
+  wait(1s)
+  expect offered(second) == "Harbor Broadband"
+
+  // This has the same plan open as the save that it misses.
+  asleep = open_tab("/", browser: "other")
+  enter(asleep, "Minutes a call", "5")
+  asleep.click("Undo")
+  asleep.store(:local, "study", first.stored(:local, "study"), is_heard: false)
+  asleep.click("Redo")
+  expect asleep.stored(:local, "study") == first.stored(:local, "study")
+  expect offered(asleep) == "Harbor Broadband"
 }

@@ -2,6 +2,8 @@
 import ./plan { Minutes, Name, People, Plan, Role, Step, Team }
 import ./split { Route, Share, Split }
 
+pub fn all() -> List<Plan> { [swamped_billing(), runaround(), starter()] }
+
 pub fn swamped_billing() -> Plan {
   assemble("Harbor Broadband", [
     ("Main number", :line(12_000), [pass(100, "Main menu")]),
