@@ -108,3 +108,14 @@ test "a share stays pinned through a look at another step" {
   enter(tab, "Share to Self-served", "6")
   expect fault_shares(tab) == "84.0 6 7.0 3.0"
 }
+
+const billing_routes = ["Resolved", "Complaints", "Tech support", "Main number", "Hung up"]
+
+test "a share that's entered as it was stays there when the next one is set" {
+  tab = open_tab("/")
+  enter(tab, "Share to Resolved", "70.0")
+  expect pinned(tab) == ["Resolved"] and not tab.is_visible("Put back")
+  enter(tab, "Share to Complaints", "20")
+  expect shares_to(tab, billing_routes).map(text => text.to_float())
+    == [some(70.0), some(20.0), some(2.7), some(4.6), some(2.7)]
+}
