@@ -119,3 +119,35 @@ test "a share that's entered as it was stays there when the next one is set" {
   expect shares_to(tab, billing_routes).map(text => text.to_float())
     == [some(70.0), some(20.0), some(2.7), some(4.6), some(2.7)]
 }
+
+test "Enter pins a valid share however it was typed, and moves the others only if it's new" {
+  (typed, shares) = each(
+    (none, "22.0 7.0 3.0"),
+    (some("68.0"), "22.0 7.0 3.0"),
+    (some("68"), "22.0 7.0 3.0"),
+    (some("84"), "11.0 3.5 1.5"),
+  )
+  tab = at_fault_menu()
+  if typed is some(text) { tab.type("Share to Tech support", text) }
+
+  // A second press doesn't take the pin off.
+  for _ in 0..2 {
+    tab.press_in("Share to Tech support", "enter")
+    expect pinned(tab) == ["Tech support"]
+    expect fault_shares(tab).cut(' ').1 == shares and tab.is_enabled("Undo") == (typed == "84")
+  }
+}
+
+test "Enter on a share that isn't valid pins nothing" {
+  tab = at_fault_menu()
+  enter(tab, "Share to Tech support", each("101", "lots", "", "12.34"))
+  expect pinned(tab) == []
+}
+
+test "tabbing through the shares pins nothing" {
+  tab = at_fault_menu()
+  tab.focus("Share to Tech support")
+  for _ in 0..12 { tab.press("tab") }
+
+  expect tab.is_focused("Share to Hung up") and pinned(tab) == []
+}
