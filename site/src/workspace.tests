@@ -125,3 +125,12 @@ test "the tab's plan is kept when the browser's copy can't be updated, or has be
   expect centered(tab) == "Front desk" and tab.is_visible("0.3 people short")
   expect tab.stored(:local, "study")?.contains("City Hall") == true
 }
+
+test "one Enter in a tab that slept isn't dropped once and then made on the newer plan" {
+  tab = open_tab("/")
+  newer = json.encode(Study(examples.swamped_billing()).after(:rename(0, "Front door")))
+  tab.store(:local, "study", newer, is_heard: false)
+  enter(tab, "Share to Resolved", "50")
+  expect tab.stored(:local, "study") == newer and tab.has_text(css(".alert"), "another tab")
+  expect tab.value("Share to Resolved") == "70.0" and browsing.pinned(tab) == []
+}

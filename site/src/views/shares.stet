@@ -111,6 +111,8 @@ view ShareRow(stream: Stream, is_pinned: Bool, is_only: Bool, on.slide: Share, o
           on.slide(value.units)
           on.release()
         }
+        // The browser reports no change if the text is as it was, but Enter should still pin it.
+        on.keydown.enter={Window.report_change("share-{stream.link.exit}")}
       />
       "%"
     </span>
