@@ -1,5 +1,8 @@
 import test_tabs { css, open_tab }
-import ./browsing { center, centered, follow_in, follow_out }
+import ../rules/plan { Step }
+import ../rules/sketch { ending, line, menu, plan_of, team }
+import ../rules/study { Study }
+import ./browsing { center, centered, follow_in, follow_out, open_saved }
 
 with test_tabs
 
@@ -47,4 +50,19 @@ test "a ribbon is as thick as its part of the step's calls" {
     path = tab.attribute(css(".side-outgoing .passage-{passage} .band"), "d") else ""
     expect path.contains(thickness)
   }
+}
+
+test "going on to a submenu that has its own phone line isn't going back to the start" {
+  tab = open_saved(Study(plan_of([
+    Step { ..line(1000, 2), name: "Main number" },
+    Step { ..line(200, 3), name: "Fault line" },
+    Step { ..menu([(60, 3), (40, 5)]), name: "Main menu" },
+    Step { ..menu([(90, 4), (10, 2)]), name: "Fault menu" },
+    team("Tech", 6.0, [(100, 5)]),
+    ending(),
+  ])))
+  center(tab, "Main menu")
+  expect tab.texts(css(".side-outgoing button"))[0] == "Fault menu 651 60% · Caller's choice"
+  center(tab, "Fault menu")
+  expect tab.texts(css(".side-outgoing button"))[1] == "Main menu 85 10% · Back to the start"
 }
