@@ -42,3 +42,41 @@ test "a step's incoming streams and new callers add up to its calls, largest fir
     expect is_close(volumes.sum() + F64(step.new_callers()), calls)
   }
 }
+
+// The callers whom the lines send straight to a step, in thousandths.
+fn sent_directly(plan: Plan, to: Size) -> Int {
+  plan.links()
+    .filter(link => link.route.to == to)
+    .sum(link => plan.steps[link.from].new_callers() * link.share)
+}
+
+fn is_first_choice(plan: Plan, at: Size) -> Bool {
+  sent = sent_directly(plan, at)
+  plan.steps[at].kind() == :menu and sent > 0 and every other in plan.positions_of(:menu) {
+    if other < at { sent_directly(plan, other) < sent } else { sent_directly(plan, other) <= sent }
+  }
+}
+
+test "only a line, or the menu that gets the most new callers, is the start" (seed: u64) {
+  plan = random_plan(seed)
+  for link in plan.links() {
+    (from, to) = (plan.steps[link.from].kind(), link.route.to)
+    is_overflow = from == :team and link.route.is_overflow
+    is_back = from != :line and (plan.steps[to].kind() == :line or is_first_choice(plan, to))
+    expect (passage(plan, link) == :restart) == (is_back and not is_overflow)
+  }
+}
+
+test "lines add up, a tie goes to the first menu, and with no callers there's no start" {
+  (callers, starts): (List<Int>, List<Int>) =
+    each(([5, 5, 10], [3]), ([5, 6, 10], [4]), ([0, 1, 0], [4]), ([0, 0, 0], []))
+  plan = plan_of([
+    line(callers[0], 4),
+    line(callers[1], 4),
+    line(callers[2], 3),
+    menu([(100, 4)]),
+    menu([(100, 3)]),
+  ])
+  back = plan.links().filter(link => passage(plan, link) == :restart)
+  expect back.map(link => Int(link.route.to)) == starts
+}
