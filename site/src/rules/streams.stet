@@ -20,14 +20,24 @@ pub fn passage(plan: Plan, link: Link) -> Passage {
   if from == :team { :transfer } else { :choice }
 }
 
-// A start is a line, or a menu that answers one.
 fn is_start(plan: Plan, at: Size) -> Bool {
   match plan.steps[at].kind() {
     :line => true
-    :menu =>
-      plan.positions_of(:line).any(line => plan.links_from(line).any(it => it.route.to == at))
+    :menu => main_menu(plan) == at
     :team | :ending => false
   }
+}
+
+// The menu that the lines send the most new callers to directly, or the first of those that tie.
+fn main_menu(plan: Plan) -> Size? {
+  var sent = List.filled(plan.steps.size, 0)
+  for step in plan.steps {
+    if step.role is :line(callers) and step.exits is some(split) {
+      for exit, route in split.routes { sent[route.to] += callers * split.shares[exit] }
+    }
+  }
+
+  plan.positions_of(:menu).filter(menu => sent[menu] > 0).max_by(menu => (sent[menu], -Int(menu)))
 }
 
 // `calls` is none if the stream comes from a step that's in a trap.
