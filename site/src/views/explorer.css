@@ -11,6 +11,9 @@
 .cards h3 { position: absolute; top: -1.3rem }
 .cards p { margin: 0 }
 
+/* The cards that hang below a wing are left out of its height, so this makes room for them. */
+.overhang { grid-row: 2 }
+
 .hub {
   z-index: 1;
   margin-top: 1.3rem;
@@ -87,5 +90,6 @@ svg { flex: 1; width: 0; height: 100px; overflow: visible }
 /* With no room for both sides, the calls come in above the step and go out below it. */
 @container (width < 34rem) {
   .explorer { grid-template-columns: minmax(0, 1fr); gap: 0.7rem }
+  .overhang { grid-row: auto }
   .hub { display: flex; align-items: center; gap: 0.6rem; margin: 0; min-height: 3rem !important }
 }

@@ -45,9 +45,10 @@ pub view Legend() {
 view Side(direction: Direction, flows: [Stream], dialed: F64? = none) {
   live volumes = flows.map(stream => stream.calls) + if dialed is none { [] } else { [dialed] }
   live ribbons = fan.lay_out(@volumes)
+  live overhang = fan.overhang(@ribbons)
 
   <section class="wing side-{direction.name}" aria-label="{direction.name} streams">
-    <div class="cards" style.gap="{fan.card_gap}px">
+    <div class="cards" style.gap="{fan.card_gap}px" style.margin-bottom="{-@overhang}px">
       <h3 class="eyebrow">
         if direction == :incoming { "Coming in from" } else { "Going out to" }
       </h3>
@@ -81,6 +82,7 @@ view Side(direction: Direction, flows: [Stream], dialed: F64? = none) {
       }
     </svg>
   </section>
+  if @overhang > 0.0 { <div class="overhang" style.height="{@overhang}px"></div> }
 }
 
 fn follow(stream: Stream, direction: Direction) {

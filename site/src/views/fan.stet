@@ -7,10 +7,14 @@ pub const card_gap = 6.0
 
 const least_card_height = 48.0
 
+// Cards are centered on the hub up to this height, and the rest hang below. That keeps the hub on
+// the first screen, however many streams it has.
+const max_centered_height = 440.0
+
 // Streams that go round a trap have no count, so they're drawn to dwarf those that have one.
 const endless_trunk = 120.0
 
-// `card_y` and `hub_y` are the middles of the ribbon's ends, measured from the middle of the fan.
+// `card_y` and `hub_y` are the middles of the ribbon's ends, measured from the middle of the hub.
 pub data Ribbon { thickness: F64, card_height: F64, card_y: F64, hub_y: F64 }
 
 // A volume of none is an endless one.
@@ -19,7 +23,7 @@ pub fn lay_out(volumes: [F64?]) -> List<Ribbon> {
   heights = thicknesses.map(thickness => max(thickness, least_card_height))
 
   var ribbons = List<Ribbon>()
-  var card_top = -(heights.sum() + card_gap * F64(heights.size - 1)) / 2.0
+  var card_top = -min(column_height(heights), max_centered_height) / 2.0
   var hub_top = -thicknesses.sum() / 2.0
   for at, thickness in thicknesses {
     card_height = heights[at]
@@ -36,6 +40,13 @@ pub fn lay_out(volumes: [F64?]) -> List<Ribbon> {
 
   ribbons
 }
+
+// How far the cards hang below those that are centered.
+pub fn overhang(ribbons: [Ribbon]) -> F64 {
+  max(column_height(ribbons.map(ribbon => ribbon.card_height)) - max_centered_height, 0.0)
+}
+
+fn column_height(heights: [F64]) -> F64 { heights.sum() + card_gap * F64(heights.size - 1) }
 
 fn thicknesses_of(volumes: [F64?]) -> List<F64> {
   endless = volumes.count(volume => volume is none)
