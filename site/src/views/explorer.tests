@@ -66,3 +66,9 @@ test "going on to a submenu that has its own phone line isn't going back to the 
   center(tab, "Fault menu")
   expect tab.texts(css(".side-outgoing button"))[1] == "Main menu 85 10% · Back to the start"
 }
+
+test "an incoming card says whose calls its percentage is of, and keeps its note" {
+  tab = open_tab("/")
+  expect tab.texts(css(".side-incoming button"))[1]
+    == "Main menu 829 6% of Main menu's calls Press 4"
+}
