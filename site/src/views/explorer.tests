@@ -72,3 +72,22 @@ test "an incoming card says whose calls its percentage is of, and keeps its note
   expect tab.texts(css(".side-incoming button"))[1]
     == "Main menu 829 6% of Main menu's calls Press 4"
 }
+
+test "every incoming card names the step that its percentage is of, with nothing cut off" {
+  set_time_limit(120s)
+  tab = open_tab("/")
+  tab.resize(1440, 900)
+  for step in ["Billing", "Main menu", "Resolved", "Hung up"] {
+    center(tab, step)
+    cards = tab.texts(css(".side-incoming button"))
+    for at, source in tab.texts(css(".side-incoming strong")) {
+      expect cards[at].contains("% of {source}'")
+    }
+
+    expect not tab.overflows_horizontally(css(".side-incoming small"))
+    boxes = tab.bounding_boxes(css(".side-incoming button"))
+    for text in tab.bounding_boxes(css(".side-incoming small")) {
+      expect boxes.any(card => card.y < text.y and text.y + text.height < card.y + card.height)
+    }
+  }
+}
