@@ -26,6 +26,8 @@ pub fn entered(figure: F64) -> Text { without_point_zero(figure.without_exponent
 
 pub fn percent(fraction: F64) -> Text { "{without_point_zero(tenths(fraction * 100.0))}%" }
 
+pub fn possessive(name: Str) -> Text { if name.ends_with("s") { "{name}'" } else { "{name}'s" } }
+
 fn without_point_zero(text: Str) -> Text { text.strip_suffix(".0") else text }
 
 expect count(1234.5) == "1,235" and count(0.0) == "0" and count(0.2) == "<1" and count(0.5) == "1"
@@ -33,3 +35,4 @@ expect count(1e200) == "over a trillion"
 expect hours(1999.96) == "2,000.0 h" and hours(0.01) == "<0.1 h"
 expect percent(0.125) == "12.5%" and percent(1.0) == "100%"
 expect entered(9.0) == "9" and entered(2.25) == "2.25"
+expect possessive("Billing") == "Billing's" and possessive("Sales") == "Sales'"

@@ -44,7 +44,9 @@ pub view Legend() {
 // A line's new callers come from no step, so they get a ribbon of their own, after the others.
 view Side(direction: Direction, flows: [Stream], dialed: F64? = none) {
   live volumes = flows.map(stream => stream.calls) + if dialed is none { [] } else { [dialed] }
-  live ribbons = fan.lay_out(@volumes)
+
+  // An incoming card has a third line of text.
+  live ribbons = fan.lay_out(@volumes, if direction == :incoming { 56.0 } else { 48.0 })
   live overhang = fan.overhang(@ribbons)
 
   <section class="wing side-{direction.name}" aria-label="{direction.name} streams">
@@ -92,7 +94,7 @@ fn follow(stream: Stream, direction: Direction) {
 
 view StreamCard(stream: Stream, direction: Direction, height: F64) {
   live name = workspace.name_of(stream.far_end(direction))
-  live detail = "{wording.percent(stream.link.fraction())} · {stream.label()}"
+  live percent = wording.percent(stream.link.fraction())
 
   <button
     class="plain stream passage-{stream.passage.name}"
@@ -106,7 +108,12 @@ view StreamCard(stream: Stream, direction: Direction, height: F64) {
     <b>
       if stream.calls is some(calls) { {wording.count(calls)} } else { "Trap" }
     </b>
-    <small class="clipped">{@detail}</small>
+    if direction == :incoming {
+      <small class="clipped">"{@percent} of {wording.possessive(@name)} calls"</small>
+      <small class="clipped">{stream.label()}</small>
+    } else {
+      <small class="clipped">"{@percent} · {stream.label()}"</small>
+    }
   </button>
 }
 

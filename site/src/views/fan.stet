@@ -5,8 +5,6 @@
 pub const trunk = 150.0
 pub const card_gap = 6.0
 
-const least_card_height = 48.0
-
 // Cards are centered on the hub up to this height, and the rest hang below. That keeps the hub on
 // the first screen, however many streams it has.
 const max_centered_height = 440.0
@@ -18,7 +16,7 @@ const endless_trunk = 120.0
 pub data Ribbon { thickness: F64, card_height: F64, card_y: F64, hub_y: F64 }
 
 // A volume of none is an endless one.
-pub fn lay_out(volumes: [F64?]) -> List<Ribbon> {
+pub fn lay_out(volumes: [F64?], least_card_height: F64) -> List<Ribbon> {
   thicknesses = thicknesses_of(volumes)
   heights = thicknesses.map(thickness => max(thickness, least_card_height))
 
@@ -59,7 +57,7 @@ fn thicknesses_of(volumes: [F64?]) -> List<F64> {
 }
 
 test "ribbons meet the hub edge to edge, each as thick as its part of the calls" {
-  expect lay_out([some(300.0), some(100.0)]) == [
+  expect lay_out([some(300.0), some(100.0)], 48.0) == [
     Ribbon { thickness: 112.5, card_height: 112.5, card_y: -27.0, hub_y: -18.75 },
     Ribbon { thickness: 37.5, card_height: 48.0, card_y: 59.25, hub_y: 56.25 },
   ]
