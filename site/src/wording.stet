@@ -26,7 +26,9 @@ pub fn entered(figure: F64) -> Text { without_point_zero(figure.without_exponent
 
 pub fn percent(fraction: F64) -> Text { "{without_point_zero(tenths(fraction * 100.0))}%" }
 
-pub fn possessive(name: Str) -> Text { if name.ends_with("s") { "{name}'" } else { "{name}'s" } }
+pub fn possessive(name: Str) -> Text {
+  if name.ends_with("s") { "{name}'" } else { "{name}'s" }
+}
 
 fn without_point_zero(text: Str) -> Text { text.strip_suffix(".0") else text }
 

@@ -3,9 +3,7 @@ import ../workspace
 
 pub view StartComparing(...section) {
   <section aria-label="New plan" ...>
-    <p class="muted">
-      "Once your numbers are in, make them the baseline to see what each change adds or saves."
-    </p>
+    <p class="muted">"Once your numbers are in, make them the baseline for later changes."</p>
     <button class="small primary" on.click={workspace.start_comparing()}>"Start comparing"</button>
   </section>
 }
