@@ -68,6 +68,7 @@ pub fn Split.remove(edit self, at: Size, pinned: [Size]) -> Bool {
   claim result == (old @routes.size > 1)
   claim if result { @routes == (old @routes).without(at) } else { identical(self, old self) }
   claim are_spared(old @shares, @shares, at, pinned)
+  claim if old @shares[at] == 0 { @shares == (old @shares).without(at) }
 
   count = @shares.size
   is_unpinned = List.filled_by(count, i => i != at and not pinned.has(i))

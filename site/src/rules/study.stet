@@ -72,7 +72,7 @@ pub fn Study.put_back(self) -> Plan {
 pub fn Study.allows(self, change: Change) -> Bool {
   :remove_route(at, exit, _) = change else return true
   not @is_what_if()
-    or (@plan.links_from(at)[exit].share == 0 and @baseline.links_from(at)[exit].share == 0)
+    or (@plan.steps[at].exits?.shares[exit] == 0 and @baseline.steps[at].exits?.shares[exit] == 0)
 }
 
 // A new number is a what-if, except in a draft. Any other change is made to the baseline too, so
