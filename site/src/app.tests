@@ -36,7 +36,7 @@ test "a slider is dragged with the pointer, and one Undo takes it back" {
   expect tab.value("Share to Complaints") == "0.0"
   tab.point_at(slider, 1.0, box.height / 2.0)
   tab.pointer_up()
-  expect tab.value("Share to Complaints") == "26.7"
+  expect tab.value("Share to Complaints") == "48.0"
   tab.click("Undo")
   expect tab.value("Share to Complaints") == "8.0" and tab.is_disabled("Undo")
 }

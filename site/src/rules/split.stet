@@ -43,7 +43,7 @@ pub fn Split.redirect(edit self, moved: fn(Size) -> Size) {
 }
 
 // Sets one share. The routes that aren't pinned make up the difference, in proportion to what they
-// had. Returns false if they can't.
+// had, and the overflows among them only what the others can't. Returns false if they all can't.
 pub fn Split.set_share(edit self, at: Size, share: Share, pinned: [Size]) -> Bool {
   require at < @routes.size
   claim @routes == old @routes
@@ -54,15 +54,25 @@ pub fn Split.set_share(edit self, at: Size, share: Share, pinned: [Size]) -> Boo
   }
 
   count = @shares.size
-  is_free = List.filled_by(count, i => i != at and not pinned.has(i))
-  fixed =
-    List.filled_by(count, i => if is_free[i] { 0 } else if i == at { share } else { @shares[i] })
-  @shares = topped_up(fixed, free_weights(@shares, is_free)) else return false
+  is_unpinned = List.filled_by(count, i => i != at and not pinned.has(i))
+  is_first = first_to_move(@routes, is_unpinned)
+  var wanted = copy @shares
+  wanted[at] = share
+  if rebalanced(wanted, is_first) is some(balanced) {
+    @shares = balanced
+    return true
+  }
+
+  // There's too much even with those at 0%, so the overflows give up the rest.
+  emptied = List.filled_by(count, i => if is_first[i] { 0 } else { wanted[i] })
+  is_next = List.filled_by(count, i => is_unpinned[i] and not is_first[i])
+  @shares = rebalanced(emptied, is_next) else return false
   true
 }
 
-// Removes a route, and divides its share among those that aren't pinned. If they all are, the first
-// in `pinned` gets it. Returns false if it's the only route.
+// Removes a route, and divides its share among those that aren't pinned, leaving out the overflows
+// if there are others. If they're all pinned, the first in `pinned` gets it. Returns false if it's
+// the only route.
 pub fn Split.remove(edit self, at: Size, pinned: [Size]) -> Bool {
   require at < @routes.size
   claim result == (old @routes.size > 1)
@@ -73,7 +83,7 @@ pub fn Split.remove(edit self, at: Size, pinned: [Size]) -> Bool {
   count = @shares.size
   is_unpinned = List.filled_by(count, i => i != at and not pinned.has(i))
   is_free = if is_unpinned.has(true) {
-    is_unpinned
+    first_to_move(@routes, is_unpinned)
   } else {
     oldest = pinned.first_where(i => i != at and i < count) else return false
     List.filled_by(count, i => i == oldest)
@@ -96,6 +106,18 @@ pub spec fn are_spared(before: [Int], after: [Int], removed: Size, pinned: [Size
       if has_unpinned and pinned.has(i) { kept == share } else { kept >= share }
     }
   }
+}
+
+// The unpinned routes that aren't overflows, or the overflows if those are all that's unpinned.
+fn first_to_move(routes: [Route], is_unpinned: [Bool]) -> List<Bool> {
+  has_others = any i, route in routes { is_unpinned[i] and not route.is_overflow }
+  List.filled_by(routes.size, i => is_unpinned[i] and not (has_others and routes[i].is_overflow))
+}
+
+// Divides whatever the other routes leave of 100% among the free ones.
+fn rebalanced(shares: [Int], is_free: [Bool]) -> List<Int>? {
+  fixed = List.filled_by(shares.size, i => if is_free[i] { 0 } else { shares[i] })
+  topped_up(fixed, free_weights(shares, is_free))
 }
 
 // If the free routes all had nothing, there are no proportions to keep, and they get equal parts.

@@ -1,5 +1,6 @@
-fn split_of(shares: [Share]) -> Split {
-  entries = List.filled_by(shares.size, i => (shares[i], Route { to: i }))
+fn split_of(shares: [Share], overflows: [Size] = []) -> Split {
+  entries =
+    List.filled_by(shares.size, i => (shares[i], Route { to: i, is_overflow: overflows.has(i) }))
   Split.of(entries) else panic("the test's shares don't total 100%")
 }
 
@@ -44,6 +45,22 @@ test "a removed route's calls go to the others, and the last route stays" {
   expect split.remove(0, []) and split.shares == [600, 400]
   expect split.remove(1, []) and split.routes == [Route { to: 1 }]
   expect not split.remove(0, [])
+}
+
+test "a closed route opens before an overflow grows" {
+  var split = split_of([900, 0, 0, 100], overflows: [3])
+  expect split.set_share(0, 500, []) and split.shares == [500, 200, 200, 100]
+}
+
+test "a removed route's calls go to the overflows only if no other route is unpinned" {
+  (pinned, expected): (List<Size>, List<Int>) = each(
+    ([], [450, 150, 300, 100]),
+    ([1], [300, 300, 300, 100]),
+    ([1, 2], [300, 100, 450, 150]),
+    ([4, 1, 2, 3], [300, 100, 300, 300]),
+  )
+  var split = split_of([200, 300, 100, 300, 100], overflows: [3, 4])
+  expect split.remove(0, pinned) and split.shares == expected
 }
 
 test "with no pins, any share can be set" (first: Share, wanted: Share) {

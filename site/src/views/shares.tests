@@ -117,7 +117,33 @@ test "a share that's entered as it was stays there when the next one is set" {
   expect pinned(tab) == ["Resolved"] and not tab.is_visible("Put back")
   enter(tab, "Share to Complaints", "20")
   expect shares_to(tab, billing_routes).map(text => text.to_float())
-    == [some(70.0), some(20.0), some(2.7), some(4.6), some(2.7)]
+    == [some(70.0), some(20.0), some(0.0), some(6.3), some(3.7)]
+}
+
+fn billing_shares(tab: BrowserTab) -> Text { shares_to(tab, billing_routes).join(" ") }
+
+test "overflows hold still while the other shares can make up the difference" {
+  (route, typed, shares) = each(
+    ("Complaints", "20.0", "58.9 20.0 5.1 10.0 6.0"),
+    ("Main number", "0.0", "78.3 9.0 6.7 0.0 6.0"),
+  )
+  tab = open_tab("/")
+  enter(tab, "Share to {route}", typed)
+  expect billing_shares(tab) == shares
+}
+
+test "overflows give up what the other shares can't, before a pin does" {
+  tab = open_tab("/")
+  tab.click("Pin the share to Resolved")
+  enter(tab, "Share to Complaints", "22.0")
+  expect billing_shares(tab) == "70.0 22.0 0.0 5.0 3.0"
+}
+
+test "overflows get none of a removed route's share" {
+  tab = open_tab("/")
+  remove_route(tab, "Complaints")
+  expect shares_to(tab, ["Resolved", "Tech support", "Main number", "Hung up"])
+    == ["77.4", "6.6", "10.0", "6.0"]
 }
 
 test "Enter pins a valid share however it was typed, and moves the others only if it's new" {
