@@ -1,6 +1,7 @@
 // A phone system: its steps, and the routes that calls take between them.
 import json { Json }
 import ./split { Route, Split, whole }
+import ./target { Goal, Target }
 
 // The forecast is worked out again at each move of a slider, which has to stay quick. This limit
 // also keeps the figures of the longest possible chain of loops within the range of an F64.
@@ -13,7 +14,8 @@ pub type People = F64 where 0.0 <= it <= 100_000.0, "Enter from 0 to 100,000 peo
 pub type WeeklyHours = F64 where 1.0 <= it <= 168.0, "Enter from 1 to 168 hours."
 
 // `minutes` is how long the team takes to handle a call, and `staff` is how many people it has.
-pub data Team { minutes: Minutes, staff: People }
+// If it has a `goal`, that takes the place of the one in the plan's target.
+pub data Team { minutes: Minutes, staff: People, goal: Goal? = none }
 
 // New callers come in only by a line, which has this many of them in a week.
 pub type Role = line(callers: Callers) | menu | team(Team) | ending
@@ -50,6 +52,7 @@ pub fn Link.fraction(self) -> F64 { F64(@share) / F64(whole) }
 pub type Plan {
   pub title: Name,
   pub hours_per_person: WeeklyHours = 30.0,
+  pub target: Target = Target {},
   pub readonly steps: List<Step>,
 }
   claim 1 <= @steps.size <= max_steps
@@ -146,6 +149,7 @@ fn Step.redirected(self, removed: Size, heir: Size) -> Step {
 pub spec fn is_after_removal(before: Plan, after: Plan, removed: Size, heir: Size) -> Bool {
   after.title == before.title
     and identical(after.hours_per_person, before.hours_per_person)
+    and identical(after.target, before.target)
     and after.steps.size == before.steps.size - 1
     and every at, step in after.steps {
       is_same_step(before.steps[former_position(at, removed)], step, removed, heir)

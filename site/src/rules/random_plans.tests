@@ -4,6 +4,7 @@ import random { Rng }
 import ./plan { Callers, Kind, Minutes, Plan, Role, Step, Team }
 import ./sketch { plan_of }
 import ./split { Route, Share, Split }
+import ./target { Goal, Period, Target }
 import ./traps
 
 pub fn random_plan(seed: u64) -> Plan {
@@ -29,7 +30,32 @@ pub fn draw_plan(edit rng: Rng) -> Plan {
 
   var plan = plan_of(steps)
   plan.hours_per_person = pick(edit rng, [1.0, 30.0, 37.5, 168.0])
+  plan.target = draw_target(edit rng)
   plan
+}
+
+pub fn draw_goal(edit rng: Rng) -> Goal {
+  Goal {
+    percent: pick(edit rng, [1.0, 50.0, 80.0, 80.0, 92.5, 99.9]),
+    seconds: pick(edit rng, [0.0, 0.5, 20.0, 20.0, 300.0, 3600.0]),
+  }
+}
+
+pub fn draw_target(edit rng: Rng) -> Target {
+  count = pick(edit rng, [1, 2, 3, 24])
+  shares = draw_shares(edit rng, List.filled(count, Route { to: 0 })).shares
+  var periods = List<Period>()
+  for i, share in shares {
+    hours = pick(edit rng, [0.5, 6.25, 168.0 / F64(count)])
+    periods.push(Period { name: "Period {i}", hours, share })
+  }
+
+  Target {
+    is_on: rng.chance(0.5),
+    goal: draw_goal(edit rng),
+    hours_at_phones: pick(edit rng, [1.0, 35.0, 37.5, 168.0]),
+    periods,
+  }
 }
 
 // Its routes lead to the first `step_count` steps.
@@ -55,10 +81,11 @@ pub fn draw_role(edit rng: Rng, kind: Kind) -> Role {
     F64(usual) / 100.0
   }
 
+  goal = if rng.chance(0.3) { some(draw_goal(edit rng)) } else { none }
   match kind {
     :line => :line(callers)
     :menu => :menu
-    :team => :team(Team { minutes, staff: F64(rng.below(80)) / 2.0 })
+    :team => :team(Team { minutes, staff: F64(rng.below(80)) / 2.0, goal })
     :ending => :ending
   }
 }

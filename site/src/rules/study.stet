@@ -2,6 +2,7 @@
 import json { Json }
 import ./plan { Name, Plan, Role, Step, WeeklyHours, is_after_removal }
 import ./split { Route, Split }
+import ./target { Target }
 
 pub type Change =
   | set_exits(at: Size, exits: Split)
@@ -13,6 +14,7 @@ pub type Change =
   | reroute(at: Size, exit: Size, route: Route)
   | remove_route(at: Size, exit: Size, pins: List<Size>)
   | describe_plan(title: Name, hours_per_person: WeeklyHours)
+  | set_target(Target)
 
 // The two plans have the same steps and routes. The baseline's names and settings aren't used, and
 // may differ in a file that was edited by hand.
@@ -58,6 +60,7 @@ pub fn Study.is_what_if(self) -> Bool {
 // The plan with the baseline's numbers, and with its own names and settings.
 pub fn Study.put_back(self) -> Plan {
   claim result.title == @plan.title and identical(result.hours_per_person, @plan.hours_per_person)
+  claim identical(result.target, @plan.target)
   claim result.steps.size == @plan.steps.size
   claim every at, step in result.steps {
     step.name == @plan.steps[at].name
@@ -102,6 +105,14 @@ pub fn Study.after(self, change: Change) -> Study {
     differs_only_at(@plan, result.plan, at)
       and identical(result.plan.steps[at].role, role)
       and identical(result.plan.steps[at].exits, @plan.steps[at].exits)
+  }
+
+  // A target is a setting, so it goes to both plans, and can't begin or end a what-if.
+  claim if change is :set_target(target) {
+    identical(result.plan.target, target)
+      and identical(result.baseline.target, target)
+      and identical(result.plan.steps, @plan.steps)
+      and identical(result.baseline.steps, @baseline.steps)
   }
 
   claim if change is :remove_step(at, heir) {
@@ -155,6 +166,7 @@ spec fn has_numbers_of(before: Step, after: Step, at: Int, change: Change) -> Bo
 spec fn differs_only_at(before: Plan, after: Plan, at: Size) -> Bool {
   after.title == before.title
     and identical(after.hours_per_person, before.hours_per_person)
+    and identical(after.target, before.target)
     and at < after.steps.size == before.steps.size
     and after.steps[at].name == before.steps[at].name
     and every other, step in after.steps { other == at or identical(step, before.steps[other]) }
@@ -195,6 +207,7 @@ fn changed(take plan: Plan, change: Change) -> Plan {
     :remove_route(at, exit, pins) =>
       change_exits(edit plan, at, exits => _ = exits.remove(exit, pins))
     :describe_plan(title, hours) => (plan.title, plan.hours_per_person) = (title, hours)
+    :set_target(target) => plan.target = target
   }
 
   plan

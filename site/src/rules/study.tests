@@ -43,6 +43,7 @@ fn possible_changes(edit rng: Rng, plan: Plan, at: Size) -> List<Change> {
     :rename(at, "Name {rng.below(100)}"),
     :add_step(draw_step(edit rng, "Added", kind, count)),
     :describe_plan("Title {rng.below(100)}", F64(1 + rng.below(168))),
+    :set_target(random_plans.draw_target(edit rng)),
   ]
 
   heir: Size = rng.below(count)
@@ -100,6 +101,12 @@ test "a saved study is refused if a step loses its calls, or a number is out of 
     (`"minutes":6`, `"minutes":-6`),
     (`"line":100`, `"line":-100`),
     (`"hours_per_person":30`, `"hours_per_person":0`),
+    (`"percent":80`, `"percent":100`),
+    (`"seconds":20`, `"seconds":-1`),
+    (`"hours_at_phones":35`, `"hours_at_phones":0`),
+    (`"hours":50`, `"hours":0.4`),
+    (`"hours":50`, `"hours":169`),
+    (`"share":1000`, `"share":999`),
   )
   broken = plan.replace(sound, damaged)
   expect saved(plan, plan) is not none and saved(broken, broken) is none
