@@ -1,12 +1,26 @@
 // What a plan comes to in a week: each step's traffic, and each team's work.
 import ./plan { Plan, Team }
+import ./rota { Rota, meets_target }
+import ./target { Target }
 import ./traffic { Traffic }
 import ./traps
 import ./walks { is_closed_loop, leads_to_ending, leaves_for_good }
 import ./workload { Handling, Workload }
 
-// A step in a trap has no traffic, since its calls never stop coming. Only a team has a workload.
-pub data Outcome { traffic: Traffic? = none, workload: Workload? = none }
+// The people that a team needs, which is an average unless the plan's target is on.
+pub type Need = average(F64) | for_target(Rota) | too_large
+
+pub fn Need.people(self) -> F64? {
+  match self {
+    :average(people) => people
+    :for_target(rota) => rota.people
+    :too_large => none
+  }
+}
+
+// A step in a trap has no traffic, since its calls never stop coming. Only a team has a workload
+// and a need.
+pub data Outcome { traffic: Traffic? = none, workload: Workload? = none, need: Need? = none }
 
 // `callers` is how many people get caught in it each week.
 pub data Trap { steps: List<Size>, callers: F64 }
@@ -70,6 +84,17 @@ pub fn Forecast.of(plan: Plan) -> Forecast {
     }
   }
 
+  // So a team in a trap gets no seats or people, whatever the target.
+  claim every outcome in result.outcomes { (outcome.need is none) == (outcome.workload is none) }
+
+  // Every other team is staffed to the target while it's on, for all the calls that reach it.
+  claim every at, outcome in result.outcomes {
+    if outcome.traffic is some(counted) and plan.steps[at].role is :team(team) {
+      outcome.need is some(need)
+        and is_need_of(need, counted.callers + counted.repeats, team, plan.target)
+    }
+  }
+
   loops = traps.find(plan)
   outcomes = List.filled_by(plan.steps.size, at => if loops.any(steps => steps.has(at)) {
     Outcome {}
@@ -84,9 +109,19 @@ pub fn Forecast.of(plan: Plan) -> Forecast {
   }
 }
 
+spec fn is_need_of(need: Need, calls: F64, team: Team, target: Target) -> Bool {
+  match need {
+    :average(_) => not target.is_on
+    :for_target(found) => target.is_on and meets_target(found, calls, team, target)
+    :too_large => target.is_on and rota.is_too_large(calls, team, target)
+  }
+}
+
 pub fn Forecast.calls_at(self, at: Size) -> F64? { @outcomes[at].traffic?.calls() }
 
 pub fn Forecast.hours_at(self, at: Size) -> F64? { @outcomes[at].workload?.hours }
+
+pub fn Forecast.people_at(self, at: Size) -> F64? { @outcomes[at].need?.people() }
 
 // Returns none if a team is in a trap, since a total that left it out would look too low.
 pub fn Forecast.total_hours(self, plan: Plan) -> F64? {
@@ -100,11 +135,26 @@ pub fn Forecast.total_hours(self, plan: Plan) -> F64? {
   total
 }
 
+// Returns none if a team is in a trap, or is too large to staff.
+pub fn Forecast.total_people(self, plan: Plan) -> F64? {
+  require @outcomes.size == plan.steps.size
+  claim (result is none) == any at, step in plan.steps {
+    step.role is :team(_) and @outcomes[at].need is none | some(:too_large)
+  }
+
+  var total = 0.0
+  for at in plan.positions_of(:team) { total += try @people_at(at) }
+
+  total
+}
+
 // The figures that the page asks for are withheld for every step of a loop with no way out.
 pub proof fn closed_loop_has_no_figures(plan: Plan, walk: List<Size>) {
   require is_closed_loop(plan, walk)
   claim if Forecast.of(plan) returns forecast {
-    forecast.calls_at(walk[0]) is none and forecast.hours_at(walk[0]) is none
+    forecast.calls_at(walk[0]) is none
+      and forecast.hours_at(walk[0]) is none
+      and forecast.outcomes[walk[0]].need is none
   }
 
   claim if Forecast.of(plan) returns forecast {
@@ -131,8 +181,8 @@ pub fn Forecast.most_strained(self, plan: Plan) -> Size? {
   var largest = -F64.infinity()
   for at, step in plan.steps {
     :team(team) = step.role else continue
-    workload = @outcomes[at].workload else continue
-    shortfall = workload.people - team.staff
+    people = @people_at(at) else continue
+    shortfall = people - team.staff
     if shortfall > largest { (strained, largest) = (at, shortfall) }
   }
 
@@ -142,7 +192,16 @@ pub fn Forecast.most_strained(self, plan: Plan) -> Size? {
 fn outcome_at(plan: Plan, at: Size) -> Outcome {
   counted = traffic.at_step(plan, at)
   :team(team) = plan.steps[at].role else return Outcome { traffic: counted }
-  Outcome { traffic: counted, workload: Workload.of(counted, handling_at(plan, at, team)) }
+  workload = Workload.of(counted, handling_at(plan, at, team))
+  need: Need = if not plan.target.is_on {
+    :average(workload.people)
+  } else if Rota.of(counted.calls(), team, plan.target) is some(found) {
+    :for_target(found)
+  } else {
+    :too_large
+  }
+
+  Outcome { traffic: counted, workload, need }
 }
 
 fn handling_at(plan: Plan, at: Size, team: Team) -> Handling {

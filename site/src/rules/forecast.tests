@@ -1,3 +1,5 @@
+import random
+import ./erlang_model
 import ./exact_model { Model }
 import ./examples
 import ./plan { Step, max_steps }
@@ -72,6 +74,98 @@ test "the most strained team has the fewest people to spare, even if none is sho
     ending(),
   ])
   expect Forecast.of(plan).most_strained(plan) == 2
+}
+
+test "the most strained team is the shortest for the target, while that's on" {
+  // Hardly anyone calls the first team, but it has to fill a seat all week.
+  var plan = plan_of([
+    line(100, 1),
+    menu([(1, 2), (99, 3)]),
+    team("Quiet", 1.0, [(100, 4)]),
+    Step { ..team("Busy", 1.0, [(100, 4)]), role: :team(Team { minutes: 4.0, staff: 1.1 }) },
+    ending(),
+  ])
+  expect Forecast.of(plan).most_strained(plan) == 3
+  plan.target.is_on = true
+  expect Forecast.of(plan).most_strained(plan) == 2
+}
+
+// Returns the team's people, from README.md's definitions, or none if it's too large to staff.
+fn expect_exact_rota(need: Need?, calls: F64, staffed: Team, target: Target) -> F64? {
+  rates = target.periods.map(period => calls * F64(period.share) / 1000.0 / period.hours)
+  loads = rates.map(rate => rate * (staffed.minutes / 60.0))
+  if loads.any(load => load > 5000.0 * (1.0 + 1e-12)) {
+    expect need == Need.too_large
+    return none
+  }
+
+  some(:for_target(found)) = need else panic("this team should be staffed")
+  expect found.periods.size == loads.size
+  var seat_hours = 0.0
+  for i, cover in found.periods {
+    expect is_close(cover.calls_per_hour, rates[i])
+    expect if loads[i] == 0.0 {
+      cover.seating is none
+    } else {
+      erlang_model.are_fewest(
+        cover.seats(),
+        loads[i],
+        staffed.minutes,
+        staffed.goal else target.goal,
+      )
+    }
+
+    seat_hours += F64(cover.seats()) * target.periods[i].hours
+  }
+
+  seat_hours / target.hours_at_phones
+}
+
+test "each team's seats and people for a target match the models, and so does the total" (
+  seed: u64,
+) {
+  var plan = random_plan(seed)
+  plan.target.is_on = true
+  (forecast, model) = (Forecast.of(plan), Model(plan))
+  var total: F64? = 0.0
+  for at, step in plan.steps {
+    need = forecast.outcomes[at].need
+    if step.role is :team(staffed) and not model.trapped.has(at) {
+      people = expect_exact_rota(need, model.calls()[at], staffed, plan.target)
+      expect if people is some(it) {
+        is_close(forecast.people_at(at), it)
+      } else {
+        forecast.people_at(at) is none
+      }
+
+      total = if total is some(so_far) { people.map(more => so_far + more) } else { none }
+    } else {
+      expect need is none
+      if step.role is :team(_) { total = none }
+    }
+  }
+
+  found = forecast.total_people(plan)
+  expect if total is some(people) { is_close(found, people) } else { found is none }
+}
+
+test "no target or team's goal changes the calls, callers, hours or traps" (seed: u64) {
+  var rng = random.new(seed)
+  plan = random_plans.draw_plan(edit rng)
+  var other = copy plan
+  other.target = random_plans.draw_target(edit rng)
+  for at, step in plan.steps {
+    :team(was) = step.role else continue
+    other.replace_step(at, Step {
+      ..step,
+      role: :team(Team { ..was, goal: random_plans.draw_goal(edit rng) }),
+    })
+  }
+
+  (before, after) = (Forecast.of(plan), Forecast.of(other))
+  expect before.traps == after.traps
+  expect before.outcomes.map(it => (it.traffic, it.workload))
+    == after.outcomes.map(it => (it.traffic, it.workload))
 }
 
 fn expect_exact_figures(plan: Plan) {
