@@ -1,4 +1,5 @@
 // How figures are written. None of these shows a figure as 0 unless it really is.
+import ./rules/target { Goal }
 
 // A loop that hardly leaks can give figures with hundreds of digits.
 const too_many = 1e12
@@ -25,6 +26,10 @@ pub fn hours(figure: F64) -> Text { "{tenths(figure)} h" }
 pub fn entered(figure: F64) -> Text { without_point_zero(figure.without_exponent()).with_commas() }
 
 pub fn percent(fraction: F64) -> Text { "{without_point_zero(tenths(fraction * 100.0))}%" }
+
+pub fn goal(wanted: Goal) -> Text {
+  "{entered(wanted.percent)}% within {entered(wanted.seconds)} s"
+}
 
 pub fn possessive(name: Str) -> Text {
   if name.ends_with("s") { "{name}'" } else { "{name}'s" }

@@ -16,7 +16,7 @@ pub fn Workload.of(traffic: Traffic, handling: Handling) -> Workload {
 }
 
 // The margin stops a rounding error from making a team that's exactly full look short of people.
-pub fn Workload.exceeds(self, staff: F64) -> Bool { @people > staff + 1e-6 }
+pub fn is_short(needed: F64, staff: F64) -> Bool { needed > staff + 1e-6 }
 
 // A repeat visit is as much work as a first one, to twelve digits. The prover can't follow the
 // rounding of much larger figures.

@@ -1,7 +1,7 @@
 // Steps and questions that the page tests share. The figures that those tests expect of the
 // example plans were worked out separately, in exact fractions.
 import json
-import test_tabs { BrowserTab, css, open_blank_tab }
+import test_tabs { BrowserTab, css, open_blank_tab, open_tab, role }
 import ../rules/study { Study }
 
 pub fn open_saved(study: Study) -> BrowserTab {
@@ -60,4 +60,33 @@ pub fn drop_plan(tab: BrowserTab, text: Str) {
   pick_from_plan_menu(tab, "New or open…")
   tab.add_file("plan.json", "application/json", text.bytes)
   tab.drop_files(css(".drop"), ["plan.json"])
+}
+
+// This leaves the page on Staffing.
+pub fn switch_target(tab: BrowserTab) {
+  tab.click(role(:tab, "Staffing"))
+  tab.click("Staff to a service target")
+}
+
+pub fn open_with_target() -> BrowserTab {
+  tab = open_tab("/")
+  switch_target(tab)
+  tab
+}
+
+// What each team in the roster needs, or why it has no figure.
+pub fn needs(tab: BrowserTab) -> Text {
+  tab.texts(css("nav .need")).map(text => text.cut(',').0.replace("Needs ", "")).join(" ")
+}
+
+pub fn all_needs(tab: BrowserTab) -> Text {
+  tab.click(role(:tab, "Staffing"))
+  tab.texts(css(".all-needs")).join("")
+}
+
+pub fn csv_lines(tab: BrowserTab) -> List<Text> {
+  tab.click(role(:tab, "Staffing"))
+  tab.click("Download CSV")
+  text = tab.downloads().last()?.text() else panic("a file was downloaded")
+  text.replace("\"", "").lines().map(line => Text(line))
 }

@@ -15,6 +15,8 @@ header, p { margin: 0; padding: 0.3rem 0.5rem }
 /* The badge takes up no height, so the list stays still while a slider is dragged. */
 .moved { display: flex; align-items: center; height: 0 }
 
+.goal { padding-top: 0; font-size: 0.8rem }
+.own-goal { grid-column: 1 / -1 }
 .need { color: var(--muted-foreground) }
 .need.short { color: var(--destructive); font-weight: 600 }
 

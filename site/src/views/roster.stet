@@ -1,7 +1,7 @@
 // The list of every step, with each team's workload. Picking one centers it.
 import ../rules/plan { Kind, Step, Team }
 import ../rules/ripples
-import ../rules/workload { Workload }
+import ../rules/workload { is_short }
 import ../lens
 import ../wording
 import ../workspace
@@ -14,6 +14,9 @@ pub view Roster(...nav) {
   <nav aria-label="Steps" ...>
     <section>
       <header><h2 class="eyebrow">"Teams"</h2><span class="eyebrow">"Hours a week"</span></header>
+      if workspace.plan.target.is_on {
+        <p class="goal muted">"Needs are for {wording.goal(workspace.plan.target.goal)}"</p>
+      }
       for at, step in workspace.plan.steps key at {
         if step.role is :team(team) { <TeamRow at={at} name={step.name} team={team}/> }
       }
@@ -71,24 +74,31 @@ view TeamRow(at: Size, name: Str, team: Team) {
     <span class="name clipped">{name}</span>
     if workspace.forecast.outcomes[at].workload is some(workload) {
       <b class="hours">{wording.hours(workload.hours)}</b>
-      <Load workload={workload} staff={team.staff}/>
+      if workspace.forecast.people_at(at) is some(people) {
+        <Load people={people} staff={team.staff}/>
+      } else {
+        <small class="need short">"Too large to staff"</small>
+      }
     } else {
       <span class="hours badge danger">"Trap"</span>
       <small class="need">"No estimate"</small>
     }
     if @shift is some(shift) { <span class="moved"><ShiftBadge shift={shift}/></span> }
+    if workspace.plan.target.is_on and team.goal is some(own) {
+      <small class="own-goal muted">"Its own target: {wording.goal(own)}"</small>
+    }
   </Pick>
 }
 
 // The bar is the people that a team needs, and the notch is the people that it has.
-view Load(workload: Workload, staff: F64) {
-  live full_width = max(max(workload.people, staff * 1.5), 0.1)
+view Load(people: F64, staff: F64) {
+  live full_width = max(max(people, staff * 1.5), 0.1)
 
-  <span class="gauge" class.short={workload.exceeds(staff)}>
-    <span class="fill" style.width="{workload.people / @full_width * 100.0}%"></span>
+  <span class="gauge" class.short={is_short(people, staff)}>
+    <span class="fill" style.width="{people / @full_width * 100.0}%"></span>
     <span class="notch" style.left="{staff / @full_width * 100.0}%"></span>
   </span>
-  <small class="need" class.short={workload.exceeds(staff)}>
-    "Needs {wording.tenths(workload.people)}, has {wording.entered(staff)}"
+  <small class="need" class.short={is_short(people, staff)}>
+    "Needs {wording.tenths(people)}, has {wording.entered(staff)}"
   </small>
 }

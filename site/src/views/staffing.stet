@@ -5,12 +5,16 @@ import fields
 import icons { Icon }
 import extra/data_table
 import ../rules/forecast { Forecast }
-import ../rules/plan { Plan }
+import ../rules/plan { Plan, Team }
+import ../rules/rota { goal_of }
+import ../rules/workload { is_short }
 import ../lens
 import ../wording
 import ../workspace
+import ./target_bar { TargetBar }
 
-// A team that's in a trap has none of the optional figures.
+// A team that's in a trap has none of the optional figures, and one that's too large has no
+// `needs`.
 pub data TeamRow {
   at: Size,
   team: Text,
@@ -18,37 +22,68 @@ pub data TeamRow {
   repeats: F64?,
   answered: F64?,
   hours: F64?,
+  average: F64?,
   needs: F64?,
   staff: F64,
 }
 
 pub TeamRow is fields.Fields
 
-const columns = [
+live target = workspace.plan.target
+
+// With the target off, what a team needs is the average.
+live columns = [
   data_table.column("team", "Team"),
   data_table.column("callers", "Callers"),
   data_table.column("repeats", "Repeats"),
   data_table.column("answered", "Answered"),
   data_table.column("hours", "Hours"),
+  data_table.column("average", "Average"),
   data_table.column("needs", "Needs"),
   data_table.column("staff", "Has"),
-]
+].filter(column => @target.is_on or column.field != "average")
 
 pub view Staffing() {
   live rows = team_rows(workspace.plan, workspace.forecast)
-  live table = data_table.table(@rows, row => "{row.at}", columns, default_sort: "-hours")
+  live table = data_table.table(@rows, row => "{row.at}", @columns, default_sort: "-hours")
+  live hours_per_person = wording.entered(workspace.plan.hours_per_person)
 
+  <TargetBar/>
   <div class="row">
     <span class="muted">"Each team's week, and how many people it needs and has."</span>
     <button class="small end" on.click={download(@table.matching_rows())}>
       <Icon name={icons.download}/>"Download CSV"
     </button>
   </div>
-  <data_table.Table table={@table} label="Staffing" empty="There are no teams yet." cell={Cell}/>
+  <data_table.Table
+    table={@table}
+    class.tight={@target.is_on}
+    label="Staffing"
+    empty="There are no teams yet."
+    cell={Cell}
+  />
   if @rows.size > @table.page.size { <data_table.Footer table={@table}/> }
+  if @target.is_on and not @rows.is_empty() { <Total/> }
   <small class="muted">
-    "Answered calls are the callers and their repeat visits, less those that overflow. The people needed are the hours divided by {wording.entered(workspace.plan.hours_per_person)}, which is in the plan's settings. That's an average, with no allowance for peaks or for a target waiting time."
+    "Answered calls are the callers and their repeat visits, less those that overflow. "
+    if @target.is_on {
+      "The average is the hours divided by {@hours_per_person}, which is in the plan's settings. A team needs enough people to meet its target in every period, for all the calls that reach its queue, even those that overflow today."
+    } else {
+      "The people needed are the hours divided by {@hours_per_person}, which is in the plan's settings. That's an average, with no allowance for peaks or for a target waiting time."
+    }
   </small>
+}
+
+view Total() {
+  <p class="all-needs">
+    if workspace.forecast.total_people(workspace.plan) is some(people) {
+      "All teams need " <strong>"{wording.tenths(people)} people"</strong> "."
+    } else if workspace.forecast.total_hours(workspace.plan) is none {
+      "There's no total of people, since a team is in a trap."
+    } else {
+      "There's no total of people, since a team is too large to staff."
+    }
+  </p>
 }
 
 fn team_rows(plan: Plan, forecast: Forecast) -> List<TeamRow> {
@@ -63,7 +98,8 @@ fn team_rows(plan: Plan, forecast: Forecast) -> List<TeamRow> {
       repeats: traffic?.repeats,
       answered: work?.answered,
       hours: work?.hours,
-      needs: work?.people,
+      average: work?.people,
+      needs: forecast.people_at(at),
       staff: team.staff,
     })
   }
@@ -71,17 +107,32 @@ fn team_rows(plan: Plan, forecast: Forecast) -> List<TeamRow> {
   rows
 }
 
+fn TeamRow.why_missing(self) -> Str {
+  if @hours is none { "Trap" } else { "Too large to staff" }
+}
+
+fn team_at(at: Size) -> Team {
+  :team(team) = workspace.plan.steps[at].role else panic("each row is a team's")
+  team
+}
+
 view Cell(row: TeamRow, field: Text) {
   match field {
-    "team" => <button class="link" on.click={lens.go_to(row.at)}>{row.team}</button>
+    "team" => {
+      <button class="link" on.click={lens.go_to(row.at)}>{row.team}</button>
+      if @target.is_on and team_at(row.at).goal is some(own) {
+        <small class="own-goal muted">{wording.goal(own)}</small>
+      }
+    }
     "callers" => <Figure text={row.callers.map(wording.count)}/>
     "repeats" => <Figure text={row.repeats.map(wording.count)}/>
     "answered" => <Figure text={row.answered.map(wording.count)}/>
     "hours" => <Figure text={row.hours.map(wording.tenths)}/>
-    "needs" => if workspace.forecast.outcomes[row.at].workload is some(work) {
-      <strong class.danger={work.exceeds(row.staff)}>{wording.tenths(work.people)}</strong>
+    "average" => <Figure text={row.average.map(wording.tenths)}/>
+    "needs" => if row.needs is some(people) {
+      <strong class.danger={is_short(people, row.staff)}>{wording.tenths(people)}</strong>
     } else {
-      <span class="badge danger">"Trap"</span>
+      <span class="badge danger">{row.why_missing()}</span>
     }
     else => "{wording.entered(row.staff)}"
   }
@@ -93,11 +144,24 @@ view Figure(text: Text?) {
 
 fn download(rows: [TeamRow]) {
   var writer = csv.Writer.for_people(',', [:words])
-  writer.write_row(columns.map(column => column.label))
+  var headings: List<Text> = @columns.map(column => column.label)
+  if @target.is_on { headings += ["Target percent", "Target seconds"] }
+
+  writer.write_row(headings)
   for row in rows {
+    var figures: List<F64?> = [row.callers, row.repeats, row.answered, row.hours]
+    if @target.is_on { figures.push(row.average) }
+    figures += [row.needs, some(row.staff)]
+
     writer.write_cell(row.team)
-    for figure in [row.callers, row.repeats, row.answered, row.hours, row.needs, some(row.staff)] {
-      writer.write_cell(figure?.to_fixed(2) else "Trap")
+    for figure in figures {
+      writer.write_cell(figure?.to_fixed(2) else row.why_missing())
+    }
+
+    if @target.is_on {
+      goal = goal_of(team_at(row.at), @target)
+      writer.write_cell(goal.percent.without_exponent())
+      writer.write_cell(goal.seconds.without_exponent())
     }
 
     writer.end_row()

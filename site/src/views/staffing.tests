@@ -30,6 +30,7 @@ test "no column is cut off in the narrowest window that has three panels" {
   tab = open_tab("/")
   tab.resize(1200, 700)
   tab.click(role(:tab, "Staffing"))
+  if each(false, true) { tab.click("Staff to a service target") }
   (last, stage) = (tab.bounding_box(css("th", text: "Has")), tab.bounding_box(css("main")))
   expect last.x + last.width <= stage.x + stage.width
 }

@@ -1,7 +1,10 @@
 // The centered step's name and main figures.
+import ../rules/forecast { Need }
 import ../rules/plan { Team }
+import ../rules/rota { goal_of }
+import ../rules/seating
 import ../rules/traffic { Traffic }
-import ../rules/workload { Workload }
+import ../rules/workload { Workload, is_short }
 import ../wording
 import ../workspace
 import ./origin_lists { Headline }
@@ -15,17 +18,22 @@ pub view Summary(at: Size) {
       <h2>{@step.name}</h2>
       <span class="badge">{@step.kind().label}</span>
       if @step.role is :team(team)
-          and @outcome.workload is some(work)
-          and work.exceeds(team.staff) {
-        <span class="badge danger">"{wording.tenths(work.people - team.staff)} people short"</span>
+          and workspace.forecast.people_at(at) is some(people)
+          and is_short(people, team.staff) {
+        <span class="badge danger">"{wording.tenths(people - team.staff)} people short"</span>
+      }
+      if @outcome.need is some(:too_large) {
+        <span class="badge danger">"Too large to staff"</span>
       }
     </header>
     if workspace.origins is some(found) { <Headline team={at} found={found}/> }
     if @outcome.traffic is some(traffic) {
       <dl>
         <TrafficFigures traffic={traffic}/>
-        if @step.role is :team(team) and @outcome.workload is some(work) {
-          <WorkFigures work={work} team={team}/>
+        if @step.role is :team(team)
+            and @outcome.workload is some(work)
+            and @outcome.need is some(need) {
+          <WorkFigures work={work} need={need} team={team}/>
         }
       </dl>
     } else {
@@ -51,12 +59,18 @@ view TrafficFigures(traffic: Traffic) {
   </Figure>
 }
 
-view WorkFigures(work: Workload, team: Team) {
+view WorkFigures(work: Workload, need: Need, team: Team) {
+  live target = workspace.plan.target
+
   <Figure label="Hours of work" figure={wording.tenths(work.hours)}>
     "{wording.count(work.answered)} answered × {wording.entered(team.minutes)} min"
   </Figure>
-  <Figure label="People needed" figure={wording.tenths(work.people)}>
-    "At {wording.entered(workspace.plan.hours_per_person)} h a week each"
+  <Figure label="People needed" figure={need.people().map(wording.tenths) else "–"}>
+    match need {
+      :average(_) => "At {wording.entered(workspace.plan.hours_per_person)} h a week each"
+      :for_target(_) => "For {wording.goal(goal_of(team, @target))}"
+      :too_large => "A period's load is above {wording.entered(seating.max_load)}"
+    }
   </Figure>
 }
 
