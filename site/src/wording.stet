@@ -1,4 +1,5 @@
 // How figures are written. None of these shows a figure as 0 unless it really is.
+import ./rules/seating { is_met }
 import ./rules/target { Goal }
 
 // A loop that hardly leaks can give figures with hundreds of digits.
@@ -31,6 +32,18 @@ pub fn goal(wanted: Goal) -> Text {
   "{entered(wanted.percent)}% within {entered(wanted.seconds)} s"
 }
 
+// This has more places if rounding to a tenth would take it across its goal.
+pub fn service(fraction: F64, wanted: Goal) -> Text {
+  for places in 1..=12 {
+    shown = (fraction * 100.0).round_to(places)
+    if is_met(wanted, shown / 100.0) != is_met(wanted, fraction) { continue }
+    if places == 1 { break }
+    return "{shown.to_fixed(places)}%"
+  }
+
+  percent(fraction)
+}
+
 pub fn possessive(name: Str) -> Text {
   if name.ends_with("s") { "{name}'" } else { "{name}'s" }
 }
@@ -41,5 +54,8 @@ expect count(1234.5) == "1,235" and count(0.0) == "0" and count(0.2) == "<1" and
 expect count(1e200) == "over a trillion"
 expect hours(1999.96) == "2,000.0 h" and hours(0.01) == "<0.1 h"
 expect percent(0.125) == "12.5%" and percent(1.0) == "100%"
+expect service(0.7996, Goal { percent: 80.0, seconds: 20.0 }) == "79.96%"
+expect service(0.8004, Goal { percent: 80.0, seconds: 20.0 }) == "80%"
+expect service(0.85243, Goal { percent: 85.24, seconds: 20.0 }) == "85.24%"
 expect entered(9.0) == "9" and entered(2.25) == "2.25"
 expect possessive("Billing") == "Billing's" and possessive("Sales") == "Sales'"

@@ -90,3 +90,8 @@ pub fn csv_lines(tab: BrowserTab) -> List<Text> {
   text = tab.downloads().last()?.text() else panic("a file was downloaded")
   text.replace("\"", "").lines().map(line => Text(line))
 }
+
+// The centered team's list of periods, with a line for each.
+pub fn periods(tab: BrowserTab) -> List<Text> {
+  tab.texts(css(".periods td")).chunks(5).map(cells => cells.join(" "))
+}

@@ -4,12 +4,13 @@ import ../rules/plan { Step }
 import ../rules/sketch { ending, line, menu, plan_of, team }
 import ../rules/split { Route, Split }
 import ../rules/study { Study }
+import ../rules/target { Period, Target }
 import ./browsing { center, centered, open_saved }
 
 with test_tabs
 
 // A menu feeds 25 teams, and they all transfer to Billing.
-fn at_crowded_billing() -> BrowserTab {
+fn at_crowded_billing(target: Target = Target {}) -> BrowserTab {
   var steps: List<Step> = [
     line(10_000, 1),
     menu(List.filled_by(25, i => (4, Size(4 + i)))),
@@ -18,7 +19,9 @@ fn at_crowded_billing() -> BrowserTab {
   ]
   for i in 1..=25 { steps.push(team("Team {i}", 6.0, [(80, 3), (20, 2)])) }
 
-  tab = open_saved(Study(plan_of(steps)))
+  var plan = plan_of(steps)
+  plan.target = target
+  tab = open_saved(Study(plan))
   tab.resize(1440, 900)
   center(tab, "Billing")
   tab
@@ -32,7 +35,8 @@ fn is_in_view(tab: BrowserTab, box: BoundingBox) -> Bool {
 }
 
 test "a team that 25 others transfer to is on the first screen, with its outgoing streams" {
-  tab = at_crowded_billing()
+  periods = List.filled(20, Period { name: "Hour", hours: 5.0, share: 50 })
+  tab = at_crowded_billing(each(Target {}, Target { is_on: true, periods }))
   expect tab.texts(css(".hub small")) == ["2,041 calls"]
   expect tab.texts(css(".side-outgoing b")) == ["1,837", "204"]
   expect tab.texts(css(".side-incoming b")) == List<Text>.filled(25, "82")

@@ -8,6 +8,7 @@ import ../rules/workload { Workload, is_short }
 import ../wording
 import ../workspace
 import ./origin_lists { Headline }
+import ./period_table { PeriodTable }
 
 pub view Summary(at: Size) {
   live step = workspace.plan.steps[at]
@@ -36,6 +37,10 @@ pub view Summary(at: Size) {
           <WorkFigures work={work} need={need} team={team}/>
         }
       </dl>
+      if @step.role is :team(team) and @outcome.need is some(:for_target(rota)) {
+        target = workspace.plan.target
+        <PeriodTable rota={rota} periods={target.periods} goal={goal_of(team, target)}/>
+      }
     } else {
       <p class="danger">
         "This step is in a trap, so it has no count of calls and no staffing estimate."

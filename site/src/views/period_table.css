@@ -1,0 +1,7 @@
+.periods { margin-top: 0.6rem }
+.periods :global(:is(th, td)) { height: auto; padding-block: 0.2rem; white-space: normal }
+
+/* Many periods scroll, so that the streams stay on the first screen. */
+@media screen {
+  .periods { max-height: 9.5rem }
+}
