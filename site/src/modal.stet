@@ -7,6 +7,7 @@ pub type Modal =
   | new_route(at: Size)
   | route(at: Size, exit: Size)
   | settings
+  | target
   | open_plan
   | find_step
   | help

@@ -3,7 +3,7 @@ import ./rules/seating { is_met }
 import ./rules/target { Goal }
 
 // A loop that hardly leaks can give figures with hundreds of digits.
-const too_many = 1e12
+pub const too_many = 1e12
 
 fn rounded(figure: F64, places: Int) -> Text {
   if figure >= too_many { return "over a trillion" }

@@ -4,6 +4,7 @@ import ./help { Help }
 import ./plan_dialogs { OpenPlan, PlanSettings }
 import ./route_dialogs { EditRoute, NewRoute }
 import ./step_dialogs { EditStep, NewStep }
+import ./target_dialog { EditTarget }
 
 pub view OpenDialog() {
   current = modal.current else return
@@ -14,6 +15,7 @@ pub view OpenDialog() {
     :new_route(at) => <NewRoute at={at}/>
     :route(at, exit) => <EditRoute at={at} exit={exit}/>
     :settings => <PlanSettings/>
+    :target => <EditTarget/>
     :open_plan => <OpenPlan/>
     :find_step => <FindStep/>
     :help => <Help/>

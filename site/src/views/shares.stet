@@ -8,8 +8,8 @@ import ../rules/tuning
 import ../wording
 import ../workspace
 
-type Tenths = Decimal(1)
-type Percent = Tenths where 0 <= it <= 100, "Enter from 0 to 100, with one decimal at most."
+pub type Tenths = Decimal(1)
+pub type Percent = Tenths where 0 <= it <= 100, "Enter from 0 to 100, with one decimal at most."
 
 // How things stood when a slider was first moved. Each move starts again from here, so the other
 // shares keep their proportions even if it's dragged to 100% and back.

@@ -1,4 +1,5 @@
 // The switch for the plan's service target.
+import ../modal
 import ../rules/target { Target }
 import ../wording
 import ../workspace
@@ -23,5 +24,8 @@ pub view TargetBar() {
         </p>
       }
     </div>
+    if @current.is_on {
+      <button class="small" on.click={modal.open(:target)}>"Edit target…"</button>
+    }
   </section>
 }
