@@ -44,7 +44,9 @@ pub live set_aside = @desk.set_aside
 pub live is_save_unreadable = @saved.is_unreadable
 pub live plan = @study.plan
 pub live forecast = Forecast.of(@plan)
-live baseline = @study.baseline
+
+// The plan's settings apply to the baseline too, even if a file gave it others.
+live baseline = @study.put_back()
 pub live baseline_forecast = Forecast.of(@baseline)
 pub live trail = @traced.fitted_to(@plan)
 pub live center = @trail.center()

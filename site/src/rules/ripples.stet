@@ -1,21 +1,24 @@
 // What a what-if does to each team, and how far that team is from the change.
 import graph
 import ./forecast { Forecast }
+import ./rota { goal_of }
 import ./study { Study }
 
-// Hours can't be compared with a trap's, so going into or coming out of one has no figure.
-pub type Shift = hours(F64) | trapped | freed
+// A change in hours or in people. An estimate that's lost or is back, as when a team goes into a
+// trap or comes out of one, has nothing to be compared with.
+pub type Shift = by(F64) | lost | back
 
-// `distance` is the fewest routes from a change that could have moved the team's hours.
-pub data Ripple { key team: Size, shift: Shift, distance: Int }
+// `distance` is the fewest routes from a change that could have moved the team's hours or people.
+// People are compared only while the target is on.
+pub data Ripple { key team: Size, hours: Shift?, people: Shift? = none, distance: Int }
 
 // Returns none if the two are the same, apart from errors in rounding.
 pub fn shift_between(before: F64?, after: F64?) -> Shift? {
   match (before, after) {
     (none, none) => none
-    (none, some(_)) => :freed
-    (some(_), none) => :trapped
-    (some(was), some(now)) => if (now - was).abs() > 1e-9 * was { :hours(now - was) } else { none }
+    (none, some(_)) => :back
+    (some(_), none) => :lost
+    (some(was), some(now)) => if (now - was).abs() > 1e-9 * was { :by(now - was) } else { none }
   }
 }
 
@@ -28,20 +31,31 @@ pub fn find(study: Study, before: Forecast, after: Forecast) -> List<Ripple> {
 
   var ripples = List<Ripple>()
   for team in plan.positions_of(:team) {
-    shift = shift_between(before.hours_at(team), after.hours_at(team)) else continue
+    hours = shift_between(before.hours_at(team), after.hours_at(team))
+    people = if plan.target.is_on {
+      shift_between(before.people_at(team), after.people_at(team))
+    } else {
+      none
+    }
+
+    if hours is none and people is none { continue }
     causes = changed.filter(at => could_affect(study, at, team) and has_calls(at, before, after))
-    ripples.push(Ripple { team, shift, distance: distance_to(causes, team, backward) })
+    ripples.push(Ripple { team, hours, people, distance: distance_to(causes, team, backward) })
   }
 
   ripples.sort_by(ripple => ripple.distance)
   ripples
 }
 
-// Shares and callers move calls. A handling time affects only its own team, and a head count none.
+// Shares and callers move calls. A handling time or a goal affects only its own team, and a head
+// count none.
 fn could_affect(study: Study, at: Size, team: Size) -> Bool {
   (was, now) = (study.baseline.steps[at], study.plan.steps[at])
+  target = study.plan.target
   was.exits != now.exits or match (was.role, now.role) {
-    (:team(former), :team(current)) => at == team and former.minutes != current.minutes
+    (:team(former), :team(current)) => at == team
+      and (former.minutes != current.minutes
+        or (target.is_on and goal_of(former, target) != goal_of(current, target)))
     else => was.role != now.role
   }
 }

@@ -5,6 +5,7 @@ import ./random_plans { draw_plan, draw_role, draw_shares }
 import ./sketch { Wiring, ending, exits, line, menu, plan_of, team, wired_plan }
 import ./split { Share }
 import ./study { Change }
+import ./target { Goal }
 
 fn ripples_of(study: Study) -> List<Ripple> {
   find(study, Forecast.of(study.baseline), Forecast.of(study.plan))
@@ -20,15 +21,22 @@ test "a change reaches the teams downstream of it, and no others" {
     ending(),
   ])
   expect ripples_of(Study(plan).after(:set_exits(2, exits([(75, 4), (25, 5), (0, 3)])))) == [
-    Ripple { team: 4, shift: :hours(25.0), distance: 1 },
-    Ripple { team: 3, shift: :hours(12.5), distance: 2 },
+    Ripple { team: 4, hours: :by(25.0), distance: 1 },
+    Ripple { team: 3, hours: :by(12.5), distance: 2 },
   ]
 }
 
 test "a team that was itself changed is no steps away" {
   plan = plan_of([line(1000, 1), team("Sales", 6.0, [(100, 2)], overflow: (0, 2)), ending()])
   study = Study(plan).after(:set_exits(1, exits([(50, 2)], overflow: (50, 2))))
-  expect ripples_of(study) == [Ripple { team: 1, shift: :hours(-50.0), distance: 0 }]
+  expect ripples_of(study) == [Ripple { team: 1, hours: :by(-50.0), distance: 0 }]
+}
+
+test "a team that answers no calls gains people for those that overflow, and no hours" {
+  var plan = plan_of([line(0, 1), team("Sales", 3.0, [(0, 2)], overflow: (100, 2)), ending()])
+  plan.target.is_on = true
+  expect ripples_of(Study(plan).after(:set_role(0, :line(10_000))))
+    == [Ripple { team: 1, hours: none, people: :by(20.0), distance: 1 }]
 }
 
 test "every team whose hours change has a ripple" (wiring: Wiring, share: Share) {
@@ -72,9 +80,9 @@ fn exact_hours(plan: Plan) -> List<F64?> {
 fn expect_shift(shift: Shift?, before: F64?, after: F64?) {
   match (before, after, shift) {
     (none, none, _) => expect shift is none
-    (none, some(_), _) => expect shift == Shift.freed
-    (some(_), none, _) => expect shift == Shift.trapped
-    (some(was), some(now), some(:hours(more))) => {
+    (none, some(_), _) => expect shift == Shift.back
+    (some(_), none, _) => expect shift == Shift.lost
+    (some(was), some(now), some(:by(more))) => {
       expect now != was and (more > 0.0) == (now > was)
       expect (more - (now - was)).abs() <= 1e-12 * max(was, now)
     }
@@ -84,17 +92,24 @@ fn expect_shift(shift: Shift?, before: F64?, after: F64?) {
   }
 }
 
-// The numbers of the step `from` that the hours at `at` may depend on.
-fn numbers_felt(plan: Plan, from: Size, at: Size) -> (List<Int>?, Int, F64) {
+// The numbers of the step `from` that the hours or people at `at` may depend on.
+fn numbers_felt(plan: Plan, from: Size, at: Size) -> (List<Int>?, Int, F64, Goal?) {
   step = plan.steps[from]
   minutes = if from == at and step.role is :team(own) { own.minutes } else { 0.0 }
-  (step.exits?.shares, step.new_callers(), minutes)
+  goal = if from == at and plan.target.is_on and step.role is :team(own) {
+    some(own.goal else plan.target.goal)
+  } else {
+    none
+  }
+
+  (step.exits?.shares, step.new_callers(), minutes, goal)
 }
 
 test "each shift has the size and distance of the exact model, with the nearest first" (seed: u64) {
   (study, changed) = random_what_if(seed)
   found = ripples_of(study)
   (before, after) = (exact_hours(study.baseline), exact_hours(study.plan))
+  (was, now) = (Forecast.of(study.baseline), Forecast.of(study.plan))
   models = [Model(study.baseline), Model(study.plan)]
   reached = changed.filter(at => models.any(it => it.calls()[at] > 0.0 or it.trapped.has(at)))
   for at in 0..study.plan.steps.size {
@@ -104,7 +119,16 @@ test "each shift has the size and distance of the exact model, with the nearest 
     distance = exact_model.distances([study.baseline, study.plan], causes)[at]
     listed = found.filter(ripple => ripple.team == at)
     expect listed.size <= 1 and listed.all(ripple => ripple.distance == distance)
-    expect_shift(listed.first()?.shift, before[at], after[at])
+    expect_shift(listed.first()?.hours, before[at], after[at])
+
+    // forecast.tests compares these people with the models.
+    if study.plan.target.is_on {
+      expect_shift(listed.first()?.people, was.people_at(at), now.people_at(at))
+    } else {
+      expect listed.first()?.people is none
+    }
+
+    expect listed.all(ripple => ripple.hours is not none or ripple.people is not none)
   }
 
   expect every i in 1..found.size { found[i - 1].distance <= found[i].distance }

@@ -111,6 +111,8 @@ fn TeamRow.why_missing(self) -> Str {
   if @hours is none { "Trap" } else { "Too large to staff" }
 }
 
+fn TeamRow.written(self, figure: F64?) -> Text { figure?.to_fixed(2) else @why_missing() }
+
 fn team_at(at: Size) -> Team {
   :team(team) = workspace.plan.steps[at].role else panic("each row is a team's")
   team
@@ -146,6 +148,9 @@ fn download(rows: [TeamRow]) {
   var writer = csv.Writer.for_people(',', [:words])
   var headings: List<Text> = @columns.map(column => column.label)
   if @target.is_on { headings += ["Target percent", "Target seconds"] }
+  has_baseline = @target.is_on and workspace.study.is_what_if()
+  if has_baseline { headings += ["Baseline hours", "Baseline needs"] }
+  baseline = team_rows(workspace.plan, workspace.baseline_forecast)
 
   writer.write_row(headings)
   for row in rows {
@@ -154,14 +159,17 @@ fn download(rows: [TeamRow]) {
     figures += [row.needs, some(row.staff)]
 
     writer.write_cell(row.team)
-    for figure in figures {
-      writer.write_cell(figure?.to_fixed(2) else row.why_missing())
-    }
+    for figure in figures { writer.write_cell(row.written(figure)) }
 
     if @target.is_on {
       goal = goal_of(team_at(row.at), @target)
       writer.write_cell(goal.percent.without_exponent())
       writer.write_cell(goal.seconds.without_exponent())
+    }
+
+    if has_baseline {
+      was = baseline.first_where(other => other.at == row.at) else panic("both have every team")
+      for figure in [was.hours, was.needs] { writer.write_cell(was.written(figure)) }
     }
 
     writer.end_row()

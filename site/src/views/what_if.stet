@@ -1,4 +1,4 @@
-// What has been changed since the baseline, and the hours that it moves.
+// What has been changed since the baseline, and the hours and people that it moves.
 import icons { Icon }
 import ../rules/plan { Role }
 import ../rules/ripples { Shift }
@@ -14,13 +14,24 @@ pub view WhatIf(...section) {
     workspace.baseline_forecast.total_hours(@study.baseline),
     workspace.forecast.total_hours(@study.plan),
   )
+  live total_people = workspace.forecast.total_people(@study.plan)
+  live overall_people =
+    ripples.shift_between(workspace.baseline_forecast.total_people(@study.baseline), @total_people)
+  live has_target = @study.plan.target.is_on
 
   <section aria-label="What if" ...>
     <header>
       <h2><Icon name={icons.flask_conical} class="wide-only"/>"What if"</h2>
-      if @overall is some(shift) {
+      if @overall is not none
+          or (@has_target and @total_people is not none and not @affected.is_empty()) {
         <p class="overall">
-          <span class="wide-only">"All teams "</span><ShiftBadge shift={shift}/>
+          <span class="wide-only">"All teams "</span>
+          <Shifts
+            hours={@overall}
+            people={@overall_people}
+            is_staffed={@total_people is not none}
+            too_large="A team is too large to staff"
+          />
         </p>
       }
       <button
@@ -46,7 +57,11 @@ pub view WhatIf(...section) {
     <div class="ripples">
       for ripple in @affected {
         <button class="plain" on.click={lens.go_to(ripple.team)}>
-          <ShiftBadge shift={ripple.shift}/>
+          <Shifts
+            hours={ripple.hours}
+            people={ripple.people}
+            is_staffed={workspace.forecast.people_at(ripple.team) is not none}
+          />
           <strong class="clipped">{workspace.name_of(ripple.team)}</strong>
           <small class="muted">
             if ripple.distance == 0 {
@@ -57,17 +72,47 @@ pub view WhatIf(...section) {
           </small>
         </button>
       }
-      if @affected.is_empty() { <p class="muted">"No team's hours change."</p> }
+      if @affected.is_empty() {
+        <p class="muted">
+          if @has_target { "No team's hours or people change." } else { "No team's hours change." }
+        </p>
+      }
     </div>
   </section>
 }
 
-pub view ShiftBadge(shift: Shift) {
+// `is_staffed` is whether there's now a figure for the people.
+view Shifts(
+  hours: Shift?,
+  people: Shift?,
+  is_staffed: Bool,
+  too_large: Str = "Too large to staff",
+) {
+  if hours is some(shift) {
+    <ShiftBadge shift={shift}/>
+  } else {
+    <span class="shift badge">"No change in hours"</span>
+  }
+
+  // A trap takes away both estimates, which the first badge has said.
+  if not workspace.plan.target.is_on or hours is some(:lost) { return }
+  if not is_staffed {
+    <span class="shift badge danger">{too_large}</span>
+  } else if people is some(shift) {
+    if hours is not some(:back) { <ShiftBadge shift={shift} unit="people"/> }
+  } else {
+    <span class="shift badge">"No change in people"</span>
+  }
+}
+
+pub view ShiftBadge(shift: Shift, unit: Str = "h") {
   match shift {
-    :hours(more) if more > 0.0 => <span class="shift badge warning">"+{wording.hours(more)}"</span>
-    :hours(more) => <span class="shift badge success">"−{wording.hours(-more)}"</span>
-    :trapped => <span class="shift badge danger">"Estimate lost"</span>
-    :freed => <span class="shift badge success">"Estimate is back"</span>
+    :by(more) if more > 0.0 => <span class="shift badge warning">
+      "+{wording.tenths(more)} {unit}"
+    </span>
+    :by(more) => <span class="shift badge success">"−{wording.tenths(-more)} {unit}"</span>
+    :lost => <span class="shift badge danger">"Estimate lost"</span>
+    :back => <span class="shift badge success">"Estimate is back"</span>
   }
 }
 

@@ -1,7 +1,9 @@
 import json
 import test_tabs { BrowserTab, css, open_tab }
 import ../rules/examples
-import ./browsing { center, enter }
+import ./browsing {
+  all_needs, center, csv_lines, enter, open_example, open_with_target, switch_target,
+}
 
 with test_tabs
 
@@ -91,4 +93,88 @@ test "a name or a setting that was edited in the file isn't a what-if, and isn't
   tab.click("Put back")
   expect tab.stored(:local, "study")
     == `{"plan":` + plan + `,"baseline":` + plan + `,"is_draft":false}`
+}
+
+fn cards(tab: BrowserTab) -> List<Text> { tab.texts(css(".ripples button")) }
+
+test "with the target on, a what-if gives people too, and the CSV has the baseline" {
+  tab = open_with_target()
+  center(tab, "Fault menu")
+  enter(tab, "Share to Self-served", "0")
+  expect tab.texts(css(".overall .shift")) == ["+266.3 h", "+7.1 people"]
+  expect cards(tab)[..2]
+    == ["+187.4 h +5.7 people Tech support 1 step away", "+38.5 h +1.4 people Billing 2 steps away"]
+  expect cards(tab).has("+19.2 h No change in people Engineers 2 steps away")
+  lines = csv_lines(tab)
+  expect lines[0].ends_with(",Has,Target percent,Target seconds,Baseline hours,Baseline needs")
+  expect lines[1].starts_with("Tech support,")
+  expect lines[1].ends_with(",816.62,27.22,31.43,23.00,80,20,629.19,25.71")
+
+  tab.click("Edit target…")
+  enter(tab, "Hours at the phones, per person per week", "25")
+  expect tab.texts(css(".overall .shift")) == ["+266.3 h", "+10.0 people"]
+  tab.click("Put back")
+  expect all_needs(tab) == "All teams need 136.0 people."
+  expect tab.is_visible("80% within 20 s, in 1 period, at 25 h a week each")
+}
+
+test "a transfer's what-if has the same hours with the target on or off" {
+  tab = open_with_target()
+  enter(tab, "Share to Complaints", "20")
+  shown = cards(tab)
+  expect shown.has("+7.4 h No change in people Billing changed here")
+  expect shown.has("+117.2 h +4.3 people Complaints 1 step away")
+  expect shown.has("+7.5 h +1.4 people Cancellations 2 steps away")
+
+  hours = tab.texts(css(".ripples .shift:first-child"))
+  switch_target(tab)
+  expect tab.texts(css(".ripples .shift")) == hours
+  expect csv_lines(tab)[0].ends_with(",Hours,Needs,Has")
+}
+
+test "teams that leave a trap or go into one gain and lose no people" {
+  tab = open_tab("/")
+  open_example(tab, "The City Hall runaround")
+  switch_target(tab)
+  center(tab, "Records")
+  enter(tab, "Share to Resolved", "50")
+  expect tab.texts(css(".dock .shift")) == List<Text>.filled(4, "Estimate is back")
+  expect csv_lines(tab)[1].ends_with(",162.00,5.40,8.57,4.00,80,20,Trap,Trap")
+
+  tab.click("Keep")
+  enter(tab, "Share to Resolved", "0")
+  expect tab.texts(css(".dock .shift")) == List<Text>.filled(4, "Estimate lost")
+}
+
+test "while a team stays trapped, the others' people are compared, and there's no total" {
+  tab = open_tab("/")
+  open_example(tab, "The City Hall runaround")
+  switch_target(tab)
+  enter(tab, "Minutes a call", "12")
+  expect cards(tab) == ["+140.0 h +5.7 people Front desk changed here"]
+  expect tab.count(css(".overall")) == 0
+}
+
+test "a team that's too large on either side of a what-if has its hours compared, and no people" {
+  tab = open_with_target()
+  center(tab, "Sales number")
+  enter(tab, "New callers a week", "3000000")
+  expect cards(tab)[0].ends_with(" h Too large to staff Sales 1 step away")
+  expect tab.texts(css(".overall .shift"))[1..] == ["A team is too large to staff"]
+
+  tab.click("Keep")
+  enter(tab, "New callers a week", "1500")
+  expect cards(tab)[0].ends_with(" h Estimate is back Sales 1 step away")
+  expect tab.texts(css(".overall .shift"))[1..] == ["Estimate is back"]
+  expect csv_lines(tab)[2].ends_with(",Too large to staff")
+}
+
+test "the baseline is staffed to the plan's target, even if a file gave it another" {
+  baseline = json.encode(examples.swamped_billing())
+  plan = baseline.replace(`"is_on":false`, `"is_on":true`)
+  tab = open_tab("/")
+  tab.store(:local, "study", `{"plan":` + plan + `,"baseline":` + baseline + "}")
+  tab.reload()
+  enter(tab, "People on the team", "12")
+  expect tab.is_visible("No team's hours or people change.") and tab.count(css(".shift")) == 0
 }
