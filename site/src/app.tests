@@ -14,6 +14,13 @@ test "every view fits a phone, a tablet and a laptop" {
   enter(tab, "Share to Billing", "30")
   tab.click("Rename or remove")
   enter(tab, "Name", "W".repeat(60))
+  if each(false, true) {
+    browsing.switch_target(tab)
+    tab.click("Give it its own service target")
+    tab.click("Edit target…")
+    enter(tab, "Name of period 1", "W".repeat(60))
+  }
+
   for width in [360, 820, 1200] {
     tab.resize(width, 800)
     for choice in Lens.all {
@@ -77,4 +84,9 @@ test "the largest plan is worked out, and takes no more steps" {
 test "nothing that's done at random breaks the page" {
   set_time_limit(120s)
   open_tab("/").run_random_steps(120)
+}
+
+test "nothing that's done at random breaks the page while the target is on" {
+  set_time_limit(120s)
+  browsing.open_with_target().run_random_steps(120)
 }

@@ -31,7 +31,15 @@ test "a tab that slept through another's save doesn't replace it with its own ol
   expect tab.texts(css("nav .hours")) == ["140.0 h", "Trap", "Trap", "Trap"]
 }
 
-type Edit = number | drag | new_step | removed_step | removed_route | example | button(Text)
+type Edit =
+  | number
+  | drag
+  | new_step
+  | removed_step
+  | removed_route
+  | example
+  | target
+  | button(Text)
 
 fn make(tab: BrowserTab, change: Edit) {
   match change {
@@ -50,6 +58,7 @@ fn make(tab: BrowserTab, change: Edit) {
       tab.click(button)
     }
     :example => browsing.open_example(tab, "Start from scratch")
+    :target => browsing.switch_target(tab)
     :button(label) => tab.click(label)
   }
 }
@@ -63,6 +72,7 @@ test "no edit replaces a save that its tab hasn't seen, and the tab catches up" 
     :removed_step,
     :removed_route,
     :example,
+    :target,
     :button("Keep"),
     :button("Put back"),
     :button("Undo"),

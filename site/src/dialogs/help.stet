@@ -24,6 +24,10 @@ pub view Help() {
         "A team handles a call before it transfers it, so both teams do work. A call that overflows leaves the queue unanswered."
       </p>
       <p>
+        <strong>"Service targets. "</strong>
+        "The people needed are an average, until you turn on a target in Staffing. Then each period has enough seats, or people at the phones, to answer its calls in time."
+      </p>
+      <p>
         <strong>"Traps. "</strong>
         "A loop with no way out would make endless work, so it gets no staffing estimate."
       </p>

@@ -2,6 +2,7 @@
 import icons { Icon }
 import ../modal
 import ../rules/plan { Role, Team }
+import ../rules/target { Goal }
 import ../workspace
 import ./shares { Shares }
 
@@ -22,6 +23,12 @@ pub view Editor(at: Size, ...aside) {
         </button>
       </header>
       <Numbers role={@step.role} on.set={workspace.apply(:set_role(at, value))}/>
+      if workspace.plan.target.is_on and @step.role is :team(team) {
+        <OwnGoal
+          goal={team.goal}
+          on.set={workspace.apply(:set_role(at, :team(Team { ..team, goal: value })))}
+        />
+      }
       if @step.exits is some(exits) {
         <Shares at={at} exits={exits}/>
         <button on.click={modal.open(:new_route(at))}>
@@ -59,5 +66,37 @@ view Numbers(role: Role, on.set: Role) {
       </label>
     </div>
     :menu | :ending => {}
+  }
+}
+
+// A team's own goal begins as the plan's.
+view OwnGoal(goal: Goal?, on.set: Goal?) {
+  <label>
+    <input
+      type="checkbox"
+      checked={goal is not none}
+      on.change={on.set(if checked { some(workspace.plan.target.goal) } else { none })}
+    />
+    "Give it its own service target"
+  </label>
+  if goal is some(own) {
+    <div class="pair">
+      <label>
+        "Its percent of calls"
+        <input
+          inputmode="decimal"
+          value={own.percent}
+          on.change={on.set(Goal { ..own, percent: value })}
+        />
+      </label>
+      <label>
+        "Its seconds"
+        <input
+          inputmode="decimal"
+          value={own.seconds}
+          on.change={on.set(Goal { ..own, seconds: value })}
+        />
+      </label>
+    </div>
   }
 }

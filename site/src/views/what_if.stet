@@ -145,5 +145,10 @@ fn role_differences(before: Role, after: Role) -> List<Text> {
     }
   }
 
+  if (before, after) is (:team(was), :team(now)) and was.goal != now.goal {
+    goals = [was.goal, now.goal].map(goal => goal.map(wording.goal) else "the plan's target")
+    found.push(goals.join(" → "))
+  }
+
   found
 }
