@@ -31,6 +31,15 @@ pub view EditTarget() {
 
   live periods = @entries.filter_map(entry => entry.period())
 
+  // A number that isn't valid is refused by its own field.
+  live reasons: List<Text> = if @periods.size == @entries.size {
+    faults_of(@periods).map(describe)
+  } else if @entries.any(entry => Name.of(unicode.trim(entry.name)) is none) {
+    ["Give each period a name."]
+  } else {
+    []
+  }
+
   fn edited() -> Target? {
     if @periods.size < @entries.size { return none }
     Target {
@@ -44,6 +53,9 @@ pub view EditTarget() {
   fn save() {
     target = edited() else {
       @is_refused = true
+
+      // The reason is below the periods, which may fill the screen.
+      Window.scroll_into_view("refusal")
       return
     }
 
@@ -114,14 +126,8 @@ pub view EditTarget() {
         if @entries.size >= max_periods { "Full at {max_periods}" } else { "Add a period" }
       </button>
     </div>
-    if @is_refused {
-      if @entries.any(entry => Name.of(unicode.trim(entry.name)) is none) {
-        <p class="alert danger" role="alert">"Give each period a name."</p>
-      } else if @periods.size == @entries.size {
-        for i, fault in faults_of(@periods) key i {
-          <p class="alert danger" role="alert">{describe(fault)}</p>
-        }
-      }
+    if @is_refused and not @reasons.is_empty() {
+      <p id="refusal" class="alert danger" role="alert">{@reasons.join(" ")}</p>
     }
   </FormDialog>
 }

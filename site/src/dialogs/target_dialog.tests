@@ -1,4 +1,6 @@
-import test_tabs { BrowserTab, css }
+import test_tabs { BrowserTab, css, role }
+import ../rules/examples
+import ../rules/study { Study }
 import ../views/browsing {
   all_needs, center, downloaded_plan, drop_plan, enter, needs, open_example, open_with_target,
   periods, pick_from_plan_menu, switch_target,
@@ -69,7 +71,8 @@ test "periods that don't make a week are refused with their total, and change no
   tab.type("Percent of calls", "90")
   type_period(tab, 3, typed.0, typed.1, typed.2)
   tab.click("Save")
-  expect tab.texts(css("dialog [role=alert]")) == reasons and tab.stored(:local, "study") == before
+  expect tab.texts(css("dialog [role=alert]")) == [reasons.join(" ")]
+    and tab.stored(:local, "study") == before
 
   type_period(tab, 3, "Evening", "128", "10")
   expect tab.count(css("dialog [role=alert]")) == 0
@@ -118,4 +121,25 @@ test "there's always one period, and never more than 24" {
   for _ in 1..24 { tab.click("Add a period") }
 
   expect tab.is_disabled("Full at 24") and tab.is_focused("Name of period 24")
+}
+
+test "a refusal comes into view, even from the top of 24 periods" {
+  set_time_limit(120s)
+  var plan = examples.swamped_billing()
+  plan.target = Target {
+    is_on: true,
+    periods: List.filled_by(24, i => Period {
+      name: "Hour",
+      hours: 7.0,
+      share: if i < 4 { 0 } else { 50 },
+    }),
+  }
+
+  tab = browsing.open_saved(Study(plan))
+  tab.resize(1280, 700)
+  tab.click(role(:tab, "Staffing"))
+  tab.click("Edit target…")
+  enter(tab, "Hours of period 1", "8")
+  (alert, save) = (tab.bounding_box(css("dialog [role=alert]")), tab.bounding_box("Save"))
+  expect 0.0 < alert.y and alert.y + alert.height <= min(save.y, 700.0)
 }

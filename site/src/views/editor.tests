@@ -20,9 +20,8 @@ test "a team's own target is a what-if that moves its people alone" {
   tab = with_patient_complaints()
   expect periods(tab)[0].starts_with("Open hours 7.6 4 84.7% ") and needs(tab).ends_with(" 5.7 5.7")
   expect tab.texts(css(".changes li")) == ["Complaints: the plan's target → 70% within 300 s"]
-  expect tab.texts(css(".ripples button"))
-    == ["No change in hours −1.4 people Complaints changed here"]
-  expect tab.texts(css(".overall .shift")) == ["No change in hours", "−1.4 people"]
+  expect tab.texts(css(".ripples button")) == ["±0 h −1.4 people Complaints changed here"]
+  expect tab.texts(css(".overall .shift")) == ["±0 h", "−1.4 people"]
 
   tab.click("Put back")
   expect needs(tab).ends_with(" 5.7 7.1") and not tab.is_checked(own_target)

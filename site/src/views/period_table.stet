@@ -11,7 +11,7 @@ pub data PeriodRow { at: Size, name: Text, calls: F64, seats: Int, service: F64?
 pub PeriodRow is fields.Fields
 
 const columns = [
-  data_table.column("name", "Period", sortable: false, cell_class: "wrap"),
+  data_table.column("name", "Period", sortable: false),
   data_table.column("calls", "Calls an hour", sortable: false),
   data_table.column("seats", "Seats", sortable: false),
   data_table.column("service", "Service", sortable: false),

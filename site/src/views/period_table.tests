@@ -71,3 +71,9 @@ test "a trapped team has no seats, and the team that feeds it does" {
     expect periods(tab) == [] and browsing.figures(tab) == []
   }
 }
+
+test "every column of the periods fits a phone" {
+  tab = at_desk(10_000, 3.0)
+  tab.resize(360, 740)
+  expect not tab.overflows_horizontally(css(".periods"))
+}

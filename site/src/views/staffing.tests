@@ -41,3 +41,12 @@ test "picking a team in the table shows its streams" {
   tab.click(css("td button", text: "Sales"))
   expect browsing.centered(tab) == "Sales"
 }
+
+test "a phone's cards leave the same room for their labels with the target on" {
+  tab = open_tab("/")
+  tab.resize(360, 740)
+  tab.click(role(:tab, "Staffing"))
+  before = tab.bounding_boxes(css("td strong"))[0].x
+  tab.click("Staff to a service target")
+  expect tab.bounding_boxes(css("td strong"))[0].x == before
+}

@@ -13,7 +13,7 @@ header { flex-wrap: wrap }
 h2 { margin: 0 0.3rem 0 0; font: 700 1.2rem var(--font-heading) }
 p, li { margin: 0 }
 
-.overall { display: flex; flex-wrap: wrap; align-items: center; gap: 0.3rem }
+.overall { flex: 1 1 0; display: flex; flex-wrap: wrap; align-items: center; gap: 0.3rem }
 .changes { max-height: 2lh; margin: 0; padding: 0; overflow-y: auto; list-style: none; font-size: 0.8rem }
 .ripples { display: flex; gap: 0.4rem; overflow-x: auto }
 

@@ -91,7 +91,7 @@ view Shifts(
   if hours is some(shift) {
     <ShiftBadge shift={shift}/>
   } else {
-    <span class="shift badge">"No change in hours"</span>
+    <span class="shift badge">"±0 h"</span>
   }
 
   // A trap takes away both estimates, which the first badge has said.
@@ -101,7 +101,7 @@ view Shifts(
   } else if people is some(shift) {
     if hours is not some(:back) { <ShiftBadge shift={shift} unit="people"/> }
   } else {
-    <span class="shift badge">"No change in people"</span>
+    <span class="shift badge">"±0 people"</span>
   }
 }
 

@@ -104,7 +104,7 @@ test "with the target on, a what-if gives people too, and the CSV has the baseli
   expect tab.texts(css(".overall .shift")) == ["+266.3 h", "+7.1 people"]
   expect cards(tab)[..2]
     == ["+187.4 h +5.7 people Tech support 1 step away", "+38.5 h +1.4 people Billing 2 steps away"]
-  expect cards(tab).has("+19.2 h No change in people Engineers 2 steps away")
+  expect cards(tab).has("+19.2 h ±0 people Engineers 2 steps away")
   lines = csv_lines(tab)
   expect lines[0].ends_with(",Has,Target percent,Target seconds,Baseline hours,Baseline needs")
   expect lines[1].starts_with("Tech support,")
@@ -122,7 +122,7 @@ test "a transfer's what-if has the same hours with the target on or off" {
   tab = open_with_target()
   enter(tab, "Share to Complaints", "20")
   shown = cards(tab)
-  expect shown.has("+7.4 h No change in people Billing changed here")
+  expect shown.has("+7.4 h ±0 people Billing changed here")
   expect shown.has("+117.2 h +4.3 people Complaints 1 step away")
   expect shown.has("+7.5 h +1.4 people Cancellations 2 steps away")
 
