@@ -3,6 +3,7 @@ import test_tabs { css, open_tab, role }
 import ./rules/plan { Step, max_steps }
 import ./rules/sketch { ending, line, plan_of, team }
 import ./rules/study { Study }
+import ./rules/target { Period, Target }
 import ./views/browsing { enter, follow_in }
 
 with test_tabs
@@ -79,6 +80,30 @@ test "the largest plan is worked out, and takes no more steps" {
 
   // A fifth of the calls end at each team, so each caller is handled five times.
   expect tab.texts(css("nav .total b")) == ["500.0 h"] and tab.is_disabled("Add a step")
+}
+
+// Every call goes through every team, with a load of 5,000 in 16 periods and 4,881 in the other 8.
+fn study_with_most_seats() -> Study {
+  var steps: List<Step> = [line(5_000_000, 1)]
+  for at in 1..max_steps - 1 { steps.push(team("Team {at}", 6.0, [(100, at + 1), (0, 0)])) }
+
+  var plan = plan_of(steps + [ending()])
+  periods = List.filled_by(24, i => Period {
+    name: "Hour {i}",
+    hours: 4.2,
+    share: if i < 16 { 42 } else { 41 },
+  })
+
+  plan.target = Target { is_on: true, periods }
+  Study(plan)
+}
+
+test "the most teams are staffed for the largest load, in the most periods" {
+  set_time_limit(120s)
+  tab = browsing.open_saved(study_with_most_seats())
+  expect tab.texts(css(".periods strong"))
+    == List<Text>.filled(16, "5,022") + List<Text>.filled(8, "4,903")
+  expect browsing.all_needs(tab) == "All teams need 1,119,231.4 people."
 }
 
 test "nothing that's done at random breaks the page" {

@@ -20,24 +20,21 @@ pub fn is_met(goal: Goal, service: F64) -> Bool {
 pub fn Seating.of(load: Load, minutes: F64, goal: Goal) -> Seating {
   claim is_fewest(result, load, minutes, goal)
 
-  var seating = Seating { seats: 0, service: 0.0, service_with_one_fewer: 0.0 }
-
-  // This is Erlang B. Taking it a seat at a time avoids powers and factorials that no F64 can hold.
-  var all_busy = 1.0
-  while not is_met(goal, seating.service) {
-    seats = F64(seating.seats + 1)
-    all_busy = load * all_busy / (seats + load * all_busy)
-    service = if seats > load {
-      waiting = seats * all_busy / (seats - load + load * all_busy)
-      1.0 - waiting * (-(seats - load) * goal.seconds / (minutes * 60.0)).exp()
-    } else {
-      0.0
+  // `all_busy` is Erlang B. Taking it a seat at a time avoids powers and factorials that no F64 can
+  // hold.
+  var seats = 0, all_busy = 1.0, service = 0.0, service_with_one_fewer = 0.0
+  while not is_met(goal, service) {
+    seats += 1
+    all_busy = load * all_busy / (F64(seats) + load * all_busy)
+    service_with_one_fewer = service
+    spare = F64(seats) - load
+    if F64(seats) > load {
+      waiting = F64(seats) * all_busy / (spare + load * all_busy)
+      service = 1.0 - waiting * (-spare * goal.seconds / (minutes * 60.0)).exp()
     }
-
-    seating = Seating { seats: seating.seats + 1, service, service_with_one_fewer: seating.service }
   }
 
-  seating
+  Seating { seats, service, service_with_one_fewer }
 }
 
 // Whether the seats are more than the load and meet the goal, any fewer would miss it, and the two
