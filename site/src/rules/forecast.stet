@@ -95,6 +95,10 @@ pub fn Forecast.of(plan: Plan) -> Forecast {
     }
   }
 
+  claim every outcome in result.outcomes {
+    if outcome.need is some(:average(people)) { identical(some(people), outcome.workload?.people) }
+  }
+
   loops = traps.find(plan)
   outcomes = List.filled_by(plan.steps.size, at => if loops.any(steps => steps.has(at)) {
     Outcome {}
@@ -173,6 +177,33 @@ pub proof fn only_a_trapped_team_withholds_the_total(plan: Plan) {
       }
     }
   }
+}
+
+// A target changes no count of calls, callers or hours of work, and nor does a team's own goal.
+// That both plans have the same traps is only tested.
+pub proof fn targets_change_no_work(plan: Plan, other: Plan) {
+  require differ_only_in_targets(plan, other)
+  claim if Forecast.of(plan) returns before {
+    if Forecast.of(other) returns after {
+      every at, was in before.outcomes {
+        now = after.outcomes[at]
+        if was.traffic is not none and now.traffic is not none {
+          identical(was.traffic, now.traffic) and identical(was.workload, now.workload)
+        }
+      }
+    }
+  }
+}
+
+spec fn differ_only_in_targets(plan: Plan, other: Plan) -> Bool {
+  identical(plan.hours_per_person, other.hours_per_person)
+    and plan.steps.size == other.steps.size
+    and every at, step in plan.steps {
+      identical(step.exits, other.steps[at].exits) and match (step.role, other.steps[at].role) {
+        (:team(one), :team(another)) => identical(one.minutes, another.minutes)
+        (one, another) => identical(one, another)
+      }
+    }
 }
 
 // The team that's shortest of people, among those that have an estimate.

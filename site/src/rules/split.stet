@@ -53,11 +53,18 @@ pub fn Split.set_share(edit self, at: Size, share: Share, pinned: [Size]) -> Boo
     if i != at and pinned.has(i) { @shares[i] == old @shares[i] }
   }
 
+  claim are_overflows_last(@routes, old @shares, @shares, at, pinned)
+
   count = @shares.size
   is_unpinned = List.filled_by(count, i => i != at and not pinned.has(i))
+  prove if pinned.is_empty() and count > 1 {
+    is_unpinned[if at == 0 { 1 } else { 0 }]
+  }
+
   is_first = first_to_move(@routes, is_unpinned)
   var wanted = copy @shares
   wanted[at] = share
+  proof rebalances_around(wanted, is_first, at)
   if rebalanced(wanted, is_first) is some(balanced) {
     @shares = balanced
     return true
@@ -66,6 +73,7 @@ pub fn Split.set_share(edit self, at: Size, share: Share, pinned: [Size]) -> Boo
   // There's too much even with those at 0%, so the overflows give up the rest.
   emptied = List.filled_by(count, i => if is_first[i] { 0 } else { wanted[i] })
   is_next = List.filled_by(count, i => is_unpinned[i] and not is_first[i])
+  proof rebalances_around(emptied, is_next, at)
   @shares = rebalanced(emptied, is_next) else return false
   true
 }
@@ -78,6 +86,7 @@ pub fn Split.remove(edit self, at: Size, pinned: [Size]) -> Bool {
   claim result == (old @routes.size > 1)
   claim if result { @routes == (old @routes).without(at) } else { identical(self, old self) }
   claim are_spared(old @shares, @shares, at, pinned)
+  claim are_overflows_spared(old self, @shares, at, pinned)
   claim if old @shares[at] == 0 { @shares == (old @shares).without(at) }
 
   count = @shares.size
@@ -108,6 +117,43 @@ pub spec fn are_spared(before: [Int], after: [Int], removed: Size, pinned: [Size
   }
 }
 
+// Whether each overflow but `set` has kept its share, unless all the unpinned routes that aren't
+// overflows are at 0%.
+pub spec fn are_overflows_last(
+  routes: [Route],
+  before: [Int],
+  after: [Int],
+  set: Size,
+  pinned: [Size],
+) -> Bool {
+  has_more_to_give = any i, route in routes {
+    i != set and not pinned.has(i) and not route.is_overflow and after[i] > 0
+  }
+
+  every i, route in routes {
+    if has_more_to_give and i != set and route.is_overflow { after[i] == before[i] }
+  }
+}
+
+// Whether no overflow gained when `removed` went, while there was another unpinned route that could
+// have.
+pub spec fn are_overflows_spared(
+  before: Split,
+  after: [Int],
+  removed: Size,
+  pinned: [Size],
+) -> Bool {
+  has_other = any i, route in before.routes {
+    i != removed and not pinned.has(i) and not route.is_overflow
+  }
+
+  every i, route in before.routes {
+    if has_other and i != removed and route.is_overflow {
+      after[if i < removed { i } else { i - 1 }] == before.shares[i]
+    }
+  }
+}
+
 // The unpinned routes that aren't overflows, or the overflows if those are all that's unpinned.
 fn first_to_move(routes: [Route], is_unpinned: [Bool]) -> List<Bool> {
   has_others = any i, route in routes { is_unpinned[i] and not route.is_overflow }
@@ -118,6 +164,21 @@ fn first_to_move(routes: [Route], is_unpinned: [Bool]) -> List<Bool> {
 fn rebalanced(shares: [Int], is_free: [Bool]) -> List<Int>? {
   fixed = List.filled_by(shares.size, i => if is_free[i] { 0 } else { shares[i] })
   topped_up(fixed, free_weights(shares, is_free))
+}
+
+// There's always room for one share, if the others are all free or at 0%.
+proof fn rebalances_around(shares: [Int], is_free: [Bool], at: Size) {
+  require at < shares.size == is_free.size and not is_free[at] and shares[at] <= whole
+  require every share in shares { share >= 0 }
+  claim if is_free.has(true) and every i, share in shares { i == at or is_free[i] or share == 0 } {
+    if rebalanced(shares, is_free) returns balanced { balanced is not none }
+  }
+
+  if is_free.has(true) and every i, share in shares { i == at or is_free[i] or share == 0 } {
+    prove List.filled_by(shares.size, i => if is_free[i] { 0 } else { shares[i] }).sum()
+      == shares[at]
+    prove free_weights(shares, is_free).sum() > 0
+  }
 }
 
 // If the free routes all had nothing, there are no proportions to keep, and they get equal parts.
@@ -134,6 +195,10 @@ fn topped_up(shares: [Int], weights: [Int]) -> List<Int>? {
     every i, share in shares {
       if weights[i] == 0 { full[i] == share } else { full[i] >= share }
     }
+  }
+
+  claim if shares.sum() <= whole and weights.all(weight => weight >= 0) and weights.sum() > 0 {
+    result is not none
   }
 
   lacking = whole - shares.sum()

@@ -193,6 +193,7 @@ spec fn spares_other_shares(before: Step, after: Step, removed: Size, pins: [Siz
   was = before.exits else return false
   now = after.exits else return false
   split.are_spared(was.shares, now.shares, removed, pins)
+    and split.are_overflows_spared(was, now.shares, removed, pins)
 }
 
 fn changed(take plan: Plan, change: Change) -> Plan {
