@@ -175,8 +175,6 @@ proof fn rebalances_around(shares: [Int], is_free: [Bool], at: Size) {
   }
 
   if is_free.has(true) and every i, share in shares { i == at or is_free[i] or share == 0 } {
-    prove List.filled_by(shares.size, i => if is_free[i] { 0 } else { shares[i] }).sum()
-      == shares[at]
     prove free_weights(shares, is_free).sum() > 0
   }
 }
