@@ -66,7 +66,7 @@ pub view Shares(at: Size, exits: Split) {
       if @flows.size == 1 {
         "A step's only route takes all of its calls. Add another to share them."
       } else {
-        "A share that you set is pinned, and the others make up the difference. Overflows move only if they have to, and then the oldest pin gives way."
+        "A share that you set is pinned, and the others make up the difference, overflows last. The oldest pin gives way if they can't."
       }
     </small>
   </section>
