@@ -206,14 +206,15 @@ spec fn differ_only_in_targets(plan: Plan, other: Plan) -> Bool {
     }
 }
 
-// The team that's shortest of people, among those that have an estimate.
+// The team that's shortest of people, among those that aren't in a trap. One that's too large to
+// staff is shorter than any other.
 pub fn Forecast.most_strained(self, plan: Plan) -> Size? {
   var strained: Size? = none
   var largest = -F64.infinity()
   for at, step in plan.steps {
     :team(team) = step.role else continue
-    people = @people_at(at) else continue
-    shortfall = people - team.staff
+    need = @outcomes[at].need else continue
+    shortfall = (need.people() else F64.infinity()) - team.staff
     if shortfall > largest { (strained, largest) = (at, shortfall) }
   }
 

@@ -88,6 +88,10 @@ test "the most strained team is the shortest for the target, while that's on" {
   expect Forecast.of(plan).most_strained(plan) == 3
   plan.target.is_on = true
   expect Forecast.of(plan).most_strained(plan) == 2
+
+  // Only the busy team is too large to staff.
+  plan.replace_step(0, line(100_000_000, 1))
+  expect Forecast.of(plan).most_strained(plan) == 3
 }
 
 // Returns the team's people, from README.md's definitions, or none if it's too large to staff.

@@ -81,3 +81,14 @@ test "a trapped team has no people for the target, and there's no total until it
   enter(tab, "Share to Resolved", "50")
   expect needs(tab) == "7.1 5.7 8.6 4.3" and all_needs(tab) == "All teams need 25.7 people."
 }
+
+test "the table follows the teams when a step before them is removed, and when that's undone" {
+  tab = open_with_target()
+  before = tab.texts(css("td"))
+  for button in ["Rename or remove", "Remove step…"] { tab.click(button) }
+  tab.type("Send those calls to", "Resolved")
+  tab.click("Remove")
+  expect tab.count(css("td button")) == 6 and tab.count(css("td strong")) == 6
+  tab.click("Undo")
+  expect tab.texts(css("td")) == before
+}
