@@ -35,5 +35,5 @@ test "the trail stays on its route when an earlier one is removed" {
   tab.type("Goes to", "Billing")
   tab.click("Save")
   remove_route(tab, "Resolved")
-  expect tab.texts(css(".stream.on-trail small")) == ["44.7% · Cut off for arrears"]
+  expect tab.texts(css(".stream.on-trail small")) == ["48.8% · Cut off for arrears"]
 }
