@@ -26,6 +26,10 @@ pub fn hours(figure: F64) -> Text { "{tenths(figure)} h" }
 // For a figure that someone typed, which is never rounded.
 pub fn entered(figure: F64) -> Text { without_point_zero(figure.without_exponent()).with_commas() }
 
+pub fn people(staff: F64) -> Text {
+  if staff == 1.0 { "1 person" } else { "{entered(staff)} people" }
+}
+
 pub fn percent(fraction: F64) -> Text { "{without_point_zero(tenths(fraction * 100.0))}%" }
 
 pub fn goal(wanted: Goal) -> Text {
@@ -58,4 +62,5 @@ expect service(0.7996, Goal { percent: 80.0, seconds: 20.0 }) == "79.96%"
 expect service(0.8004, Goal { percent: 80.0, seconds: 20.0 }) == "80%"
 expect service(0.85243, Goal { percent: 85.24, seconds: 20.0 }) == "85.24%"
 expect entered(9.0) == "9" and entered(2.25) == "2.25"
+expect people(1.0) == "1 person" and people(18.5) == "18.5 people"
 expect possessive("Billing") == "Billing's" and possessive("Sales") == "Sales'"

@@ -3,6 +3,7 @@ import ./plan { Team }
 import ./seating { Seating, is_fewest, max_load }
 import ./split { whole }
 import ./target { Goal, Period, Target }
+import ./workload { is_short }
 
 // One period at one team. It has no seating if it has no load.
 pub data Cover { calls_per_hour: F64, seating: Seating? }
@@ -42,6 +43,30 @@ pub fn Rota.of(calls: F64, team: Team, target: Target) -> Rota? {
   }
 
   Rota { periods, people: seat_hours / target.hours_at_phones }
+}
+
+// The period with the most seats, if `staff` is enough for the week and still can't fill them.
+pub fn Rota.unfilled_peak(self, staff: F64) -> Size? {
+  claim if result is some(peak) {
+    not is_short(@people, staff) and staff < F64(@periods[peak].seats())
+  }
+
+  claim if result is some(peak) {
+    every i, cover in @periods {
+      most = @periods[peak].seats()
+      if i < peak { cover.seats() < most } else { cover.seats() <= most }
+    }
+  }
+
+  // A team never looks fully staffed while some period has seats that it can't fill.
+  claim if result is none and not is_short(@people, staff) {
+    every cover in @periods { not staff < F64(cover.seats()) }
+  }
+
+  if is_short(@people, staff) { return none }
+  seats = @periods.map(cover => cover.seats())
+  most = try seats.max()
+  if staff < F64(most) { seats.find(most) } else { none }
 }
 
 pub spec fn is_too_large(calls: F64, team: Team, target: Target) -> Bool {

@@ -30,3 +30,19 @@ test "one period that's too large leaves the others without seats too" {
   ]
   expect Rota.of(200_000.0, taking(3.0), Target { periods }) is none
 }
+
+test "the first period with the most seats is the peak, for people who can't quite fill it" {
+  periods: List<Period> = [
+    Period { name: "Quiet", hours: 20.0, share: 200 },
+    Period { name: "Morning", hours: 5.0, share: 400 },
+    Period { name: "Lunch", hours: 5.0, share: 400 },
+  ]
+  rota = Rota.of(2500.0, taking(3.0), Target { periods }) else panic("it isn't too large")
+  expect seats_of(rota) == some([3, 14, 14]) and rota.people.to_fixed(2) == "5.71"
+
+  (staff, peak): (F64, Size?) =
+    each((0.0, none), (5.7, none), (200.0 / 35.0, 1), (13.9, 1), (14.0, none))
+  expect rota.unfilled_peak(staff) == peak
+}
+
+expect Rota.of(0.0, taking(3.0), Target {})?.unfilled_peak(0.0) is none

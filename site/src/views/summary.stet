@@ -39,6 +39,12 @@ pub view Summary(at: Size) {
       </dl>
       if @step.role is :team(team) and @outcome.need is some(:for_target(rota)) {
         target = workspace.plan.target
+        if rota.unfilled_peak(team.staff) is some(peak) {
+          <p class="peak alert warning">
+            "{@step.name} has enough people for the week, but {target.periods[peak].name} has "
+            "{rota.periods[peak].seats().with_noun("seat")}, which is more than its {wording.people(team.staff)}."
+          </p>
+        }
         <PeriodTable rota={rota} periods={target.periods} goal={goal_of(team, target)}/>
       }
     } else {
