@@ -42,6 +42,23 @@ pub fn Split.redirect(edit self, moved: fn(Size) -> Size) {
   @routes = @routes.map(route => Route { ..route, to: moved(route.to) })
 }
 
+// Gives each route its count's part of the total, whatever is pinned or an overflow.
+pub fn Split.set_from_counts(edit self, counts: [Int]) {
+  require counts.size == @routes.size and counts.all(count => count >= 0) and counts.sum() > 0
+  claim @routes == old @routes and are_parts_of(@shares, counts)
+
+  @shares = decimal.split_by_weights(whole, counts) else panic("some route has calls")
+}
+
+// Whether each share is less than a tenth of a percent from its count's part of the total. So a
+// part that's a whole number of tenths is exact, and a route with no calls has no share.
+pub spec fn are_parts_of(shares: [Int], counts: [Int]) -> Bool {
+  total = counts.sum()
+  shares.size == counts.size and every i, share in shares {
+    (share - 1) * total < 1000 * counts[i] < (share + 1) * total
+  }
+}
+
 // Sets one share. The routes that aren't pinned make up the difference, in proportion to what they
 // had, and the overflows among them only what the others can't. Returns false if they all can't.
 pub fn Split.set_share(edit self, at: Size, share: Share, pinned: [Size]) -> Bool {

@@ -163,7 +163,7 @@ spec fn has_numbers_of(before: Step, after: Step, at: Int, change: Change) -> Bo
 }
 
 // Whether nothing but the role and exits of the step `at` can tell these plans apart.
-spec fn differs_only_at(before: Plan, after: Plan, at: Size) -> Bool {
+pub spec fn differs_only_at(before: Plan, after: Plan, at: Size) -> Bool {
   after.title == before.title
     and identical(after.hours_per_person, before.hours_per_person)
     and identical(after.target, before.target)
