@@ -1,7 +1,9 @@
 import random { Rng }
+import ./exact_model { Model }
 import ./examples
 import ./random_plans { draw_plan, pick }
-import ./sketch { ending, line, menu, plan_of }
+import ./sketch { ending, exits, line, menu, plan_of }
+import ./split { Share, Split }
 
 expect ["", " ", "0", " 42 ", "1,300", "100,000,000"].map(parse_count)
   == [0, 0, 0, 42, 1300, 100_000_000]
@@ -89,6 +91,75 @@ test "a menu's or a team's shares match a plain model, however the counts are mu
 
     for factor in [2, 7, max_total / counts.sum()] {
       expect attempt(study, at, counts.map(count => count * factor)) == counted
+    }
+  }
+}
+
+const main_number = 0
+
+test "the calls that come back to a line are part of its total, and aren't new callers" {
+  study = Study(examples.swamped_billing())
+  counted = with_counts(study, main_number, [13_000]).plan
+  expect counted.steps[main_number].role == :line(12_672)
+  expect Model(counted).calls()[main_number].round() == 13_000.0
+
+  // These are the calls that it has already.
+  expect with_counts(study, main_number, [12_311]) == study
+}
+
+test "a line's total can't be less than the calls that other lines bring it" {
+  study = Study(plan_of([line(100, 1), line(50, 2), ending()]))
+  expect with_counts(study, 1, [99]) fails Refusal.too_few(_)
+  expect with_counts(study, 1, [100]).plan.steps[1].role == :line(0)
+  expect with_counts(study, 1, [100_000_000]).plan.steps[1].role == :line(99_999_900)
+}
+
+// Its first route leads straight back to it.
+fn with_redials(percent: Int) -> Study {
+  redials = exits([(percent, 0), (100 - percent, 1)])
+  Study(plan_of([Step { ..line(100, 1), exits: redials }, ending()]))
+}
+
+test "a line's callers are worked out with its new shares, even if the old ones trapped it" {
+  counted = with_counts(with_redials(each(0, 50, 100)), 0, [200, 800])
+  expect counted.plan.steps[0].role == :line(800) and shares_at(counted, 0) == [200, 800]
+}
+
+test "a line can't be given a total that a trap or whole callers rule out" {
+  expect with_counts(with_redials(0), 0, [10, 0]) fails Refusal.line_in_trap
+  expect with_counts(with_redials(0), 0, [5000, 1]) fails Refusal.closes_way_out
+
+  // One call in a thousand leaves, so each caller makes a thousand.
+  expect with_counts(with_redials(0), 0, [1399, 1]) fails Refusal.out_of_reach(_)
+  expect with_counts(with_redials(0), 0, [1004, 1]).plan.steps[0].role == :line(1)
+}
+
+test "no number of callers brings a line's calls nearer to its total, in the exact model" (
+  seed: u64,
+) {
+  var rng = random.new(seed)
+  study = Study(draw_plan(edit rng))
+  for at in study.plan.positions_of(:line) {
+    counts = draw_counts(edit rng, study.plan.links_from(at).size)
+    (total, shares) = (F64(counts.sum()), model_shares(counts))
+    routes = study.plan.links_from(at).map(link => link.route)
+    modeled = Split.of(List.filled_by(routes.size, i => (Share(shares[i]), routes[i])))
+      else panic("the model's shares total 100%")
+    model = Model(study.after(:set_exits(at, modeled)).after(:set_role(at, :line(0))).plan)
+    if model.trapped.has(at) {
+      expect attempt(study, at, counts) is none
+      continue
+    }
+
+    least = model.calls()[at]
+    per_caller =
+      model.visits(List.filled_by(model.dialed.size, i => if i == at { 1 } else { 0 }))[at]
+    best = (least + per_caller * ((total - least) / per_caller).round() - total).abs()
+    if attempt(study, at, counts) is some(counted) {
+      expect shares_at(counted, at) == shares
+      expect (Model(counted.plan).calls()[at] - total).abs() <= best + 1e-9 * total
+    } else {
+      expect least - total >= 0.5 - 1e-9 or best >= max(1.0, total / 100.0) - 1e-9
     }
   }
 }
