@@ -6,6 +6,7 @@ pub type Modal =
   | step(at: Size)
   | new_route(at: Size)
   | route(at: Size, exit: Size)
+  | counts(at: Size)
   | settings
   | target
   | open_plan

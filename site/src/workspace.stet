@@ -1,6 +1,7 @@
 // The plan that's open, where the person is in it, and what they can undo.
 import storage
 import extra/undo
+import ./rules/counts { with_counts }
 import ./rules/desk { Desk, is_edited }
 import ./rules/examples
 import ./rules/forecast { Forecast }
@@ -90,6 +91,11 @@ pub fn apply(change: Change) -> ignorable Bool {
 
 // Makes a change as part of the last one, so that a single Undo takes back a whole drag.
 pub fn amend(change: Change) -> Bool { show(@desk.after_edit(@study.after(change))) }
+
+// Fails with a Refusal, and changes nothing, if the counts can't be used.
+pub fn enter_counts(at: Size, counted: [Int]) {
+  if commit(with_counts(@study, at, counted)) { set_pins(at, []) }
+}
 
 // Adds a step, with a route to it from `source`. One that has no source is centered.
 pub fn add_step(step: Step, source: Size?) -> Bool {

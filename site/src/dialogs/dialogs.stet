@@ -1,4 +1,5 @@
 import ../modal
+import ./counts_dialog { EnterCounts }
 import ./find_step { FindStep }
 import ./help { Help }
 import ./plan_dialogs { OpenPlan, PlanSettings }
@@ -14,6 +15,7 @@ pub view OpenDialog() {
     :step(at) => <EditStep at={at}/>
     :new_route(at) => <NewRoute at={at}/>
     :route(at, exit) => <EditRoute at={at} exit={exit}/>
+    :counts(at) => <EnterCounts at={at}/>
     :settings => <PlanSettings/>
     :target => <EditTarget/>
     :open_plan => <OpenPlan/>

@@ -31,6 +31,9 @@ pub view Editor(at: Size, ...aside) {
       }
       if @step.exits is some(exits) {
         <Shares at={at} exits={exits}/>
+        <button on.click={modal.open(:counts(at))}>
+          <Icon name={icons.hash}/>"Enter counts…"
+        </button>
         <button on.click={modal.open(:new_route(at))}>
           <Icon name={icons.split}/>"Add a route"
         </button>
