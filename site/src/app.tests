@@ -82,6 +82,16 @@ test "the largest plan is worked out, and takes no more steps" {
   expect tab.texts(css("nav .total b")) == ["500.0 h"] and tab.is_disabled("Add a step")
 }
 
+test "the largest plan takes the largest count" {
+  set_time_limit(120s)
+  tab = browsing.open_saved(largest_study())
+  browsing.center(tab, "Line")
+  tab.click("Enter counts…")
+  tab.type(css(".counts input"), "100,000,000")
+  tab.click("Save")
+  expect tab.texts(css("nav .total b")) == ["50,000,000.0 h"]
+}
+
 // Every call goes through every team, with a load of 5,000 in 16 periods and 4,881 in the other 8.
 fn study_with_most_seats() -> Study {
   var steps: List<Step> = [line(5_000_000, 1)]

@@ -34,6 +34,7 @@ test "a tab that slept through another's save doesn't replace it with its own ol
 type Edit =
   | number
   | drag
+  | counts
   | new_step
   | removed_step
   | removed_route
@@ -45,6 +46,10 @@ fn make(tab: BrowserTab, change: Edit) {
   match change {
     :number => enter(tab, "Minutes a call", "1")
     :drag => tab.type("Slide the share to Resolved", "1")
+    :counts => {
+      tab.click("Enter counts…")
+      enter(tab, "Resolved Call ends", "1")
+    }
     :new_step => {
       tab.click("Add a step")
       enter(tab, "Name", "Refunds")
@@ -68,6 +73,7 @@ test "no edit replaces a save that its tab hasn't seen, and the tab catches up" 
   change: Edit = each(
     :number,
     :drag,
+    :counts,
     :new_step,
     :removed_step,
     :removed_route,

@@ -1,4 +1,7 @@
 import test_tabs { BrowserTab, css, open_tab }
+import ../rules/plan { Step }
+import ../rules/sketch { ending, exits, line, menu, plan_of }
+import ../rules/study { Study }
 import ../views/browsing { center, figures, pinned }
 
 with test_tabs
@@ -148,4 +151,58 @@ test "an ending doesn't offer the form" {
   expect tab.is_visible("Enter counts…")
   center(tab, "Resolved")
   expect not tab.is_visible("Enter counts…")
+}
+
+test "a line that callers dial again has the total as its calls, and fewer new callers" {
+  tab = open_tab("/")
+  save_counts(tab, "Main number", ["13,000"])
+  expect calls(tab) == "13,000 calls in all" and tab.value("New callers a week") == "12672"
+}
+
+// The line's first route leads straight back to it, and another line sends it all of its calls.
+fn open_with_redials(from_other_line: Int) -> BrowserTab {
+  redialed = Step { ..line(400, 1), name: "Redialed", exits: exits([(50, 0), (50, 1)]) }
+  browsing.open_saved(Study(plan_of([redialed, ending(), line(from_other_line, 0)])))
+}
+
+test "one Undo takes back both a line's shares and its callers" {
+  tab = open_with_redials(100)
+  save_counts(tab, "Redialed", ["400", "1600"])
+  expect shares(tab) == "20.0 80.0" and calls(tab) == "2,000 calls in all"
+  expect tab.value("New callers a week") == "1500"
+  tab.click("Undo")
+  expect shares(tab) == "50.0 50.0" and tab.value("New callers a week") == "400"
+  expect tab.is_disabled("Undo") and not tab.is_visible("Put back")
+}
+
+test "a line's counts are refused if it can't have their total" {
+  set_time_limit(120s)
+  (from_other_line, typed, reason): (Int, [Str; 2], Str) = each(
+    (100, ["20", "80"], "already make 125 calls a week"),
+    (100, ["150", ""], "the line would be in a trap"),
+    (100, ["500000", "1"], "would round to 0%"),
+    (0, ["1399", "1"], "The nearest is 1,000 calls."),
+  )
+  tab = open_with_redials(from_other_line)
+  before = tab.stored(:local, "study")
+  type_counts(tab, "Redialed", typed)
+  tab.click("Save")
+  expect tab.has_text(css("dialog [role=alert]"), reason) and tab.stored(:local, "study") == before
+  expect in_fields(tab).join("|") == typed.join("|")
+}
+
+test "a form with many routes fits a phone, and its refusal comes into view" {
+  set_time_limit(120s)
+  steps = [
+    line(100, 1),
+    Step { ..menu(List.filled(20, (5, Size(2)))), name: "M".repeat(60) },
+    Step { ..ending(), name: "W".repeat(60) },
+  ]
+  tab = browsing.open_saved(Study(plan_of(steps)))
+  tab.resize(360, 700)
+  type_counts(tab, "M".repeat(60), ["ten"])
+  tab.press("enter")
+  alert = tab.bounding_box(css("dialog [role=alert]"))
+  expect 0.0 < alert.y and alert.y + alert.height <= 700.0
+  expect not tab.overflows_horizontally(css("dialog"))
 }
