@@ -29,11 +29,15 @@ pub fn parse_count(typed: Str) -> Count? {
 
 // `counts` is in the order of the step's routes.
 pub fn with_counts(study: Study, at: Size, counts: [Int]) -> Study fails Refusal {
-  require counts.all(count => 0 <= count <= max_total)
+  require at < study.plan.steps.size and counts.all(count => 0 <= count <= max_total)
   claim if not 1 <= counts.sum() <= 100_000_000 { fails }
 
   claim if succeeds {
     result.plan.steps[at].exits is some(exits) and are_parts_of(exits.shares, counts)
+  }
+
+  claim if succeeds {
+    result.plan.steps[at].exits?.routes == study.plan.steps[at].exits?.routes
   }
 
   // Counts change no other step's shares or numbers, and can be put back.
@@ -44,6 +48,20 @@ pub fn with_counts(study: Study, at: Size, counts: [Int]) -> Study fails Refusal
   // Only a line's counts set anything but shares.
   claim if succeeds and study.plan.steps[at].role is not :line(_) {
     identical(result.plan.steps[at].role, study.plan.steps[at].role)
+  }
+
+  // A line never has more new callers than calls were counted, and its calls come to the total.
+  claim if succeeds and study.plan.steps[at].role is :line(_) {
+    result.plan.steps[at].role is :line(callers) and callers <= counts.sum()
+  }
+
+  claim if succeeds and study.plan.steps[at].role is :line(_) {
+    if traffic.at_step(result.plan, at) returns found { is_near(found.calls(), counts.sum()) }
+  }
+
+  // A menu or a team takes any counts with a total in range, unless rounding would make a trap.
+  claim if study.plan.steps[at].role is not :line(_) and 1 <= counts.sum() <= 100_000_000 {
+    succeeds or fails Refusal.closes_way_out
   }
 
   total = counts.sum()

@@ -54,9 +54,8 @@ pub fn Split.set_from_counts(edit self, counts: [Int]) {
 // part that's a whole number of tenths is exact, and a route with no calls has no share.
 pub spec fn are_parts_of(shares: [Int], counts: [Int]) -> Bool {
   total = counts.sum()
-  shares.size == counts.size and every i, share in shares {
-    (share - 1) * total < 1000 * counts[i] < (share + 1) * total
-  }
+  shares.size == counts.size
+    and every i, share in shares { (share - 1) * total < 1000 * counts[i] < (share + 1) * total }
 }
 
 // Sets one share. The routes that aren't pinned make up the difference, in proportion to what they
