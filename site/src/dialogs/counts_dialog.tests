@@ -206,3 +206,31 @@ test "a form with many routes fits a phone, and its refusal comes into view" {
   expect 0.0 < alert.y and alert.y + alert.height <= 700.0
   expect not tab.overflows_horizontally(css("dialog"))
 }
+
+const billing_report = ["1300", "300", "100", "600", "100"]
+
+fn notice(tab: BrowserTab) -> Text { tab.texts(css(".moved-lines")).join("") }
+
+fn all_hours(tab: BrowserTab) -> Text { tab.texts(css("nav .total b")).join("") }
+
+test "a report that's entered from the top down is told that it moved its line's calls" {
+  tab = open_tab("/")
+  save_counts(tab, "Main number", ["13000"])
+  expect tab.value("New callers a week") == "12672" and notice(tab) == ""
+
+  save_counts(tab, "Billing", billing_report)
+  expect notice(tab) == "Main number's calls went from 13,000 to 13,525. Enter its counts last."
+  center(tab, "Main number")
+  expect tab.value("New callers a week") == "12672" and all_hours(tab) == "2,142.4 h"
+
+  save_counts(tab, "Main number", ["13000"])
+  expect tab.value("New callers a week") == "12178" and calls(tab) == "13,000 calls in all"
+  expect all_hours(tab) == "2,067.1 h" and notice(tab) == ""
+}
+
+test "only a line's form says to enter its counts last" {
+  step = each("Main number", "Main menu", "Billing")
+  tab = open_tab("/")
+  type_counts(tab, step, [])
+  expect tab.has_text(css("dialog"), "Enter its counts last") == (step == "Main number")
+}
