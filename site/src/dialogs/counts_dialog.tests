@@ -1,5 +1,7 @@
+import random
 import test_tabs { BrowserTab, css, open_tab }
 import ../rules/plan { Step }
+import ../rules/random_plans { draw_plan, pick }
 import ../rules/sketch { ending, exits, line, menu, plan_of }
 import ../rules/study { Study }
 import ../views/browsing { center, figures, pinned }
@@ -233,4 +235,36 @@ test "only a line's form says to enter its counts last" {
   tab = open_tab("/")
   type_counts(tab, step, [])
   expect tab.has_text(css("dialog"), "Enter its counts last") == (step == "Main number")
+}
+
+// The list has the lines first, in the plan's order, and shows "Trap" for one that has no count.
+fn listed_calls(tab: BrowserTab) -> List<Text> { tab.texts(css("nav .calls")) }
+
+test "whatever counts are saved, the notice has just the other lines whose listed calls moved" {
+  set_time_limit(120s)
+  var rng = random.new(u64(each(0..20)))
+  plan = draw_plan(edit rng)
+  tab = browsing.open_saved(if rng.chance(0.3) { Study.draft(plan) } else { Study(plan) })
+  for at, step in plan.steps {
+    if step.exits is none { continue }
+    (before, saved, old_notice) = (listed_calls(tab), tab.stored(:local, "study"), notice(tab))
+    typed = plan.links_from(at).map(_ => pick(edit rng, ["0", "1", "40", "700", "9000"]))
+    type_counts(tab, step.name, typed.map(text => text[..]))
+    tab.click("Save")
+    if tab.count(css("dialog")) > 0 { tab.click("Cancel") }
+    if tab.stored(:local, "study") == saved {
+      expect notice(tab) == old_notice
+      continue
+    }
+
+    after = listed_calls(tab)
+    var moves = List<Text>()
+    for i, line in plan.positions_of(:line) {
+      if line == at or before[i] == after[i] or [before[i], after[i]].has("Trap") { continue }
+      moves.push("Step {line}'s calls went from {before[i]} to {after[i]}.")
+    }
+
+    expect tab.texts(css(".moved-lines .move")) == moves
+    expect notice(tab).ends_with("counts last.") == not moves.is_empty()
+  }
 }
