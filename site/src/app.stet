@@ -6,6 +6,7 @@ import ./dialogs/dialogs { OpenDialog }
 import ./lens { Lens }
 import ./views/editor { Editor }
 import ./views/explorer { Explorer, Legend }
+import ./views/moved_lines_notice { MovedLinesNotice }
 import ./views/origin_lists { OriginLists }
 import ./views/roster { Roster }
 import ./views/staffing { Staffing }
@@ -29,8 +30,11 @@ view Page() {
     <Roster class="roster"/>
     <Stage/>
     <Editor class="editor" key={workspace.center} at={workspace.center}/>
-    if workspace.study.is_draft { <StartComparing class="dock"/> }
-    if workspace.study.is_what_if() { <WhatIf class="dock"/> }
+    <div class="dock">
+      <MovedLinesNotice/>
+      if workspace.study.is_draft { <StartComparing/> }
+      if workspace.study.is_what_if() { <WhatIf/> }
+    </div>
     <OpenDialog/>
     <tooltips.Tooltips/>
   </div>

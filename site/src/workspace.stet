@@ -5,6 +5,7 @@ import ./rules/counts { with_counts }
 import ./rules/desk { Desk, is_edited }
 import ./rules/examples
 import ./rules/forecast { Forecast }
+import ./rules/moved_lines { MovedLine }
 import ./rules/origins { Origins }
 import ./rules/pins { Pins }
 import ./rules/plan { Link, Plan, Step, position_after_removal }
@@ -26,6 +27,9 @@ pub var revision = 0
 
 // Whether the last edit was dropped, because this tab had missed another's save.
 pub var was_out_of_date = false
+
+// The other lines whose calls were moved by the last change, if that was to save some counts.
+pub var lines_moved = List<MovedLine>()
 
 live saved = storage.slot(
   "study",
@@ -94,7 +98,10 @@ pub fn amend(change: Change) -> Bool { show(@desk.after_edit(@study.after(change
 
 // Fails with a Refusal, and changes nothing, if the counts can't be used.
 pub fn enter_counts(at: Size, counted: [Int]) {
-  if commit(with_counts(@study, at, counted)) { set_pins(at, []) }
+  (before, last_revision) = (copy @forecast, @revision)
+  if not commit(with_counts(@study, at, counted)) { return }
+  set_pins(at, [])
+  if @revision != last_revision { @lines_moved = moved_lines.find(@plan, before, @forecast, at) }
 }
 
 // Adds a step, with a route to it from `source`. One that has no source is centered.
@@ -202,6 +209,7 @@ fn adopt_outside_change() {
 fn start_revision() {
   @revision += 1
   @marked_plan = @plan
+  @lines_moved = []
 }
 
 // A plan with no team to look at opens on a menu, since that's where one would be added.

@@ -40,7 +40,7 @@ pub view EnterCounts(at: Size) {
   <FormDialog title="Counts at {workspace.name_of(at)}" accept="Save" on.accept={save()}>
     <p class="muted">
       if workspace.plan.steps[at].kind() == :line {
-        "Enter the calls that took each route in a week. Their total becomes this line's calls, and any that come back to it aren't counted as new callers."
+        "Enter the calls that took each route in a week. Their total becomes this line's calls, and any that come back to it aren't counted as new callers. Enter its counts last, since other steps' counts can change its calls."
       } else {
         "Enter the calls that took each route. They set only this step's shares."
       }

@@ -268,3 +268,68 @@ test "whatever counts are saved, the notice has just the other lines whose liste
     expect notice(tab).ends_with("counts last.") == not moves.is_empty()
   }
 }
+
+test "the notice leaves out the line that was counted, and goes at the next change or a reload" {
+  tab = open_tab("/")
+  save_counts(tab, "Sales number", ["1800"])
+  center(tab, "Billing")
+  tab.click("Pin the share to Resolved")
+  expect notice(tab) == "Main number's calls went from 12,311 to 12,315. Enter its counts last."
+
+  match each("Undo", "Keep", "Put back", "reload", "number", "other tab") {
+    "reload" => tab.reload()
+    "number" => browsing.enter(tab, "Minutes a call", "9")
+    "other tab" => {
+      browsing.enter(open_tab("/"), "Minutes a call", "9")
+      test_tabs.wait(1s)
+    }
+    button => tab.click(button)
+  }
+
+  expect notice(tab) == ""
+}
+
+test "there's no notice for counts that move no line, or for a share that isn't a count" {
+  tab = open_tab("/")
+  save_counts(tab, "Fault menu", ["680", "200", "70", "50"])
+  expect shares(tab) == "68.0 20.0 7.0 5.0" and listed_calls(tab)[0] == "12,311"
+  expect notice(tab) == ""
+
+  center(tab, "Billing")
+  browsing.enter(tab, "Share to Main number", "25")
+  expect listed_calls(tab)[0] != "12,311" and notice(tab) == ""
+}
+
+// Each line gets an equal part of the calls that the menu sends back.
+fn with_lines_that_are_redialed(lines: Int) -> Study {
+  var steps: List<Step> = [menu(List.filled_by(lines, i => (1, Size(i + 2))) + [(100 - lines, 1)])]
+  steps.push(ending())
+  for i in 0..lines { steps.push(Step { ..line(1000, 0), name: "Line {i}" }) }
+
+  Study(plan_of(steps))
+}
+
+test "the notice is in view on a phone or a laptop, even with the most lines" {
+  set_time_limit(120s)
+  (width, height) = each((390, 800), (1440, 900))
+  has_most_lines = each(false, true)
+  tab = if has_most_lines {
+    browsing.open_saved(with_lines_that_are_redialed(78))
+  } else {
+    open_tab("/")
+  }
+
+  tab.resize(width, height)
+  if has_most_lines {
+    type_counts(tab, "Menu", [])
+    tab.type(css(field(78)), "100,000,000")
+    tab.click("Save")
+  } else {
+    save_counts(tab, "Billing", billing_report)
+  }
+
+  expect tab.count(css(".moved-lines .move")) == if has_most_lines { 78 } else { 1 }
+  box = tab.bounding_box(css(".moved-lines"))
+  expect 0.0 <= box.y and box.y + box.height <= F64(height)
+  expect not tab.overflows_horizontally(css("html"))
+}

@@ -1,8 +1,8 @@
 // What a draft has in place of a what-if.
 import ../workspace
 
-pub view StartComparing(...section) {
-  <section aria-label="New plan" ...>
+pub view StartComparing() {
+  <section aria-label="New plan">
     <p class="muted">"Once your numbers are in, make them the baseline for later changes."</p>
     <button class="small primary" on.click={workspace.start_comparing()}>"Start comparing"</button>
   </section>

@@ -7,7 +7,7 @@ import ../lens
 import ../wording
 import ../workspace
 
-pub view WhatIf(...section) {
+pub view WhatIf() {
   live study = workspace.study
   live affected = ripples.find(@study, workspace.baseline_forecast, workspace.forecast)
   live overall = ripples.shift_between(
@@ -19,7 +19,7 @@ pub view WhatIf(...section) {
     ripples.shift_between(workspace.baseline_forecast.total_people(@study.baseline), @total_people)
   live has_target = @study.plan.target.is_on
 
-  <section aria-label="What if" ...>
+  <section aria-label="What if">
     <header>
       <h2><Icon name={icons.flask_conical} class="wide-only"/>"What if"</h2>
       if @overall is not none

@@ -1,0 +1,25 @@
+// Says which other lines' calls were changed by the counts that have just been saved.
+import ../wording
+import ../workspace
+
+pub view MovedLinesNotice() {
+  if workspace.lines_moved.is_empty() { return }
+
+  <div class="moved-lines alert warning" role="alert">
+    <p class="moves">
+      for line in workspace.lines_moved key line.at {
+        <span class="move">
+          "{wording.possessive(workspace.name_of(line.at))} calls went from {line.before} to {line.after}."
+        </span>
+        " "
+      }
+    </p>
+    <strong>
+      if workspace.lines_moved.size == 1 {
+        "Enter its counts last."
+      } else {
+        "Enter each line's counts last."
+      }
+    </strong>
+  </div>
+}
