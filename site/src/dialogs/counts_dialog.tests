@@ -4,7 +4,7 @@ import ../rules/plan { Step }
 import ../rules/random_plans { draw_plan, pick }
 import ../rules/sketch { ending, exits, line, menu, plan_of }
 import ../rules/study { Study }
-import ../views/browsing { center, figures, pinned }
+import ../views/browsing { all_hours, center, figures, pinned, shares }
 
 with test_tabs
 
@@ -27,10 +27,6 @@ fn in_fields(tab: BrowserTab) -> List<Text> {
 }
 
 fn total(tab: BrowserTab) -> Text { tab.texts(css(".counts output")).join("") }
-
-fn shares(tab: BrowserTab) -> Text {
-  List.filled_by(tab.count(css(".share")), exit => tab.value(css("#share-{exit}"))).join(" ")
-}
 
 fn overall(tab: BrowserTab) -> Text { tab.texts(css(".overall .shift")).join("") }
 
@@ -212,8 +208,6 @@ test "a form with many routes fits a phone, and its refusal comes into view" {
 const billing_report = ["1300", "300", "100", "600", "100"]
 
 fn notice(tab: BrowserTab) -> Text { tab.texts(css(".moved-lines")).join("") }
-
-fn all_hours(tab: BrowserTab) -> Text { tab.texts(css("nav .total b")).join("") }
 
 test "a report that's entered from the top down is told that it moved its line's calls" {
   tab = open_tab("/")

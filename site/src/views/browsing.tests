@@ -32,6 +32,13 @@ pub fn shares_to(tab: BrowserTab, names: [Str]) -> List<Text> {
   names.map(name => tab.value("Share to {name}"))
 }
 
+// The text in each of the centered step's share fields.
+pub fn shares(tab: BrowserTab) -> Text {
+  List.filled_by(tab.count(css(".share")), exit => tab.value(css("#share-{exit}"))).join(" ")
+}
+
+pub fn all_hours(tab: BrowserTab) -> Text { tab.texts(css("nav .total b")).join("") }
+
 pub fn pinned(tab: BrowserTab) -> List<Text> {
   tab.texts(css(".share:has(.pin[aria-pressed=true]) strong"))
 }
