@@ -1,6 +1,8 @@
 // The keys for Undo and Redo, in the centered step's number fields.
+import random
 import test_tabs { BrowserTab, css, open_tab }
-import ./browsing { center, enter, figures, pinned, shares }
+import ../rules/random_plans { pick }
+import ./browsing { center, centered, enter, figures, pinned, shares }
 
 with test_tabs
 
@@ -34,4 +36,68 @@ test "Ctrl+Z takes back only the typing that isn't saved yet" {
 
   expect shares(tab) == "70.0 8.0 6.0 10.0 6.0" and pinned(tab) == []
   expect tab.value("Minutes a call") == "9" and figures(tab)[2] == "392.1"
+}
+
+// Between them, these steps have every kind of number field.
+const steps: List<Text> = ["Billing", "Sales", "Main number"]
+
+fn fields_of(step: Str) -> List<Text> {
+  match step {
+    "Billing" => ["Minutes a call", "Its percent of calls", "Its seconds", "Share to Complaints"]
+    "Sales" => ["People on the team", "Share to Resolved", "Share to Billing"]
+    else => ["New callers a week"]
+  }
+}
+
+fn open_with_every_field(browser: Str) -> BrowserTab {
+  tab = open_tab("/", browser: browser)
+  browsing.switch_target(tab)
+  tab.click("Give it its own service target")
+  tab.reload()
+  center(tab, "Billing")
+  tab
+}
+
+fn state(tab: BrowserTab) -> (Text?, Text, List<Text>, List<F64?>) {
+  numbers = fields_of(centered(tab)).map(field => tab.value(field).to_float())
+  (tab.stored(:local, "study"), centered(tab), pinned(tab), numbers)
+}
+
+type Move = enter | undo | redo | mistype | leave | center
+
+test "in any number field, the keys do what the toolbar does, or else touch only unsaved typing" {
+  set_time_limit(120s)
+  var rng = random.new(u64(each(0..6)))
+  (keys, toolbar) = (open_with_every_field("keys"), open_with_every_field("toolbar"))
+
+  // Asking for a size moves the test to Chromium, whose fields have an undo of their own.
+  _ = keys.bounding_box("Undo")
+  var field = "Minutes a call"
+  for _ in 0..24 {
+    fields = fields_of(centered(keys))
+    if not fields.has(field) or rng.chance(0.3) { field = pick(edit rng, fields) }
+    number = "{1 + rng.below(98)}"
+    match pick(edit rng, [Move.enter, :enter, :undo, :undo, :redo, :mistype, :leave, :center]) {
+      :enter => for tab in [keys, toolbar] { enter(tab, field, number) }
+      :undo => {
+        keys.press_in(field, "ctrl+z")
+        if toolbar.is_enabled("Undo") { toolbar.click("Undo") }
+      }
+      :redo => {
+        keys.press_in(field, "ctrl+shift+z")
+        if toolbar.is_enabled("Redo") { toolbar.click("Redo") }
+      }
+      :mistype => {
+        if rng.chance(0.3) { enter(keys, field, "x") } else { keys.type(field, "0{number}") }
+        for key in ["ctrl+shift+z", "ctrl+z"] { keys.press(key) }
+      }
+      :leave => keys.press("tab")
+      :center => {
+        step = pick(edit rng, steps)
+        for tab in [keys, toolbar] { center(tab, step) }
+      }
+    }
+
+    expect state(keys) == state(toolbar) and keys.count(css("[role=alert]")) == 0
+  }
 }
