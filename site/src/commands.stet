@@ -19,3 +19,9 @@ pub fn run(chosen: Action) {
     :open(dialog) => modal.open(dialog)
   }
 }
+
+// Undo or Redo, if this key is for one of them. The shortcuts' listener skips those in a field.
+pub fn history_action(key: KeyEvent) -> Action? {
+  keys = try shortcuts.keys_of(key)
+  all.first_where(command => command.keys == keys and command.id is :undo | :redo)?.id
+}

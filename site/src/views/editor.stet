@@ -4,13 +4,14 @@ import ../modal
 import ../rules/plan { Role, Team }
 import ../rules/target { Goal }
 import ../workspace
+import ./number_fields { NumberFields }
 import ./shares { Shares }
 
 pub view Editor(at: Size, ...aside) {
   live step = workspace.plan.steps[at]
 
   <aside aria-label="Edit {@step.name}" ...>
-    <div class="fields">
+    <NumberFields class="fields">
       <header>
         <h2>"Adjust {@step.name}"</h2>
         <button
@@ -40,7 +41,7 @@ pub view Editor(at: Size, ...aside) {
       } else {
         <p class="muted">"Calls end here, so there's nothing to pass on."</p>
       }
-    </div>
+    </NumberFields>
   </aside>
 }
 

@@ -38,6 +38,36 @@ test "Ctrl+Z takes back only the typing that isn't saved yet" {
   expect tab.value("Minutes a call") == "9" and figures(tab)[2] == "392.1"
 }
 
+test "typing after Enter goes back to the number that was entered, and Redo types it again" {
+  tab = open_tab("/")
+  enter(tab, "Minutes a call", "9")
+  for key in ["5", "ctrl+z"] { tab.press(key) }
+
+  expect tab.value("Minutes a call") == "9" and figures(tab)[2] == "392.1"
+  tab.press("ctrl+shift+z")
+  expect tab.value("Minutes a call") == "95" and figures(tab)[2] == "392.1"
+  tab.press("tab")
+  expect tab.texts(css(".changes li")) == ["Billing: 8 → 95 minutes"]
+}
+
+test "typing that has been rubbed out again doesn't keep Ctrl+Z from the plan" {
+  tab = open_tab("/")
+  enter(tab, "Share to Complaints", "20")
+  for key in ["5", "backspace", "ctrl+z", "tab"] { tab.press(key) }
+
+  expect shares(tab) == "70.0 8.0 6.0 10.0 6.0" and pinned(tab) == [] and tab.is_disabled("Undo")
+}
+
+test "Ctrl+Z in a form's field leaves the plan alone" {
+  tab = open_tab("/")
+  enter(tab, "Minutes a call", "9")
+  tab.click("Enter counts…")
+  tab.type("Resolved Call ends", "5")
+  for _ in 0..2 { tab.press("ctrl+z") }
+
+  expect tab.value("Resolved Call ends") == "" and figures(tab)[2] == "392.1"
+}
+
 // Between them, these steps have every kind of number field.
 const steps: List<Text> = ["Billing", "Sales", "Main number"]
 
@@ -51,6 +81,9 @@ fn fields_of(step: Str) -> List<Text> {
 
 fn open_with_every_field(browser: Str) -> BrowserTab {
   tab = open_tab("/", browser: browser)
+
+  // This moves the test to Chromium, whose fields have an Undo of their own, and keeps it quick.
+  tab.set_reduced_motion(true)
   browsing.switch_target(tab)
   tab.click("Give it its own service target")
   tab.reload()
@@ -69,10 +102,7 @@ test "in any number field, the keys do what the toolbar does, or else touch only
   set_time_limit(120s)
   var rng = random.new(u64(each(0..6)))
   (keys, toolbar) = (open_with_every_field("keys"), open_with_every_field("toolbar"))
-
-  // Asking for a size moves the test to Chromium, whose fields have an undo of their own.
-  _ = keys.bounding_box("Undo")
-  var field = "Minutes a call"
+  var field = "Minutes a call", mistyped = ""
   for _ in 0..24 {
     fields = fields_of(centered(keys))
     if not fields.has(field) or rng.chance(0.3) { field = pick(edit rng, fields) }
@@ -85,10 +115,16 @@ test "in any number field, the keys do what the toolbar does, or else touch only
       }
       :redo => {
         keys.press_in(field, "ctrl+shift+z")
-        if toolbar.is_enabled("Redo") { toolbar.click("Redo") }
+        if toolbar.is_enabled("Redo") {
+          toolbar.click("Redo")
+        } else if keys.value(field) == mistyped {
+          keys.press("ctrl+z")
+        }
       }
       :mistype => {
-        if rng.chance(0.3) { enter(keys, field, "x") } else { keys.type(field, "0{number}") }
+        mistyped = if rng.chance(0.3) { "x" } else { "0{number}" }
+        keys.type(field, mistyped)
+        if mistyped == "x" { keys.press("enter") }
         for key in ["ctrl+shift+z", "ctrl+z"] { keys.press(key) }
       }
       :leave => keys.press("tab")
@@ -98,6 +134,6 @@ test "in any number field, the keys do what the toolbar does, or else touch only
       }
     }
 
-    expect state(keys) == state(toolbar) and keys.count(css("[role=alert]")) == 0
+    expect state(keys) == state(toolbar) and keys.count(css("input:invalid")) == 0
   }
 }
