@@ -177,3 +177,28 @@ test "tabbing through the shares pins nothing" {
 
   expect tab.is_focused("Share to Hung up") and pinned(tab) == []
 }
+
+fn press(tab: BrowserTab, target: Str, is_touch: Bool) {
+  if is_touch { tab.tap(target) } else { tab.click(target) }
+}
+
+test "a pin that shows as off is turned on, straight after its share is typed" {
+  is_touch = each(false, true)
+  tab = open_tab("/")
+  if is_touch { tab.resize(390, 800) } else { tab.resize(1440, 900) }
+  tab.type("Share to Complaints", "20")
+  press(tab, "Pin the share to Complaints", is_touch)
+  expect pinned(tab) == ["Complaints"]
+
+  enter(tab, "Share to Resolved", "60.0")
+  expect billing_shares(tab) == "60.0 20 4.0 10.0 6.0"
+  expect tab.texts(css("nav .hours")).last() == "230.2 h"
+}
+
+test "a pin that shows as on is turned off, straight after its share is typed" {
+  tab = open_tab("/")
+  enter(tab, "Share to Complaints", "20")
+  tab.type("Share to Complaints", "21.0")
+  tab.click("Pin the share to Complaints")
+  expect billing_shares(tab) == "58.0 21.0 5.0 10.0 6.0" and pinned(tab) == []
+}
