@@ -1,4 +1,6 @@
+import random
 import test_tabs { BrowserTab, css, open_tab }
+import ../rules/random_plans { pick }
 import ./browsing { center, centered, enter, figures, follow_in, pinned, remove_route, shares_to }
 
 with test_tabs
@@ -201,4 +203,29 @@ test "a pin that shows as on is turned off, straight after its share is typed" {
   tab.type("Share to Complaints", "21.0")
   tab.click("Pin the share to Complaints")
   expect billing_shares(tab) == "58.0 21.0 5.0 10.0 6.0" and pinned(tab) == []
+}
+
+test "whatever has just been typed, a click, a tap or a key turns a pin from what it showed" {
+  set_time_limit(120s)
+  var rng = random.new(u64(each(0..4)))
+  tab = open_tab("/")
+  tab.set_reduced_motion(true)
+  for _ in 0..12 {
+    typed_in = pick(edit rng, billing_routes)
+    pressed = if rng.chance(0.4) { typed_in } else { pick(edit rng, billing_routes) }
+
+    // A large share makes other pins give way as it's saved.
+    share = "{rng.below(100)}.{rng.below(10)}"
+    tab.type("Share to {typed_in}", share)
+    is_by_key = rng.chance(0.2)
+    if is_by_key { tab.focus("Pin the share to {pressed}") }
+    was_pinned = pinned(tab).has(pressed)
+    if is_by_key {
+      tab.press("space")
+    } else {
+      press(tab, "Pin the share to {pressed}", rng.chance(0.5))
+    }
+
+    expect pinned(tab).has(pressed) != was_pinned and tab.value("Share to {typed_in}") == share
+  }
 }
