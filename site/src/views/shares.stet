@@ -39,10 +39,10 @@ pub view Shares(at: Size, exits: Split) {
     workspace.set_pins(at, pinned)
   }
 
-  fn toggle_pin(exit: Size) {
+  fn set_pin(exit: Size, is_on: Bool) {
     @drag = none
     others = @pins.filter(pinned => pinned != exit)
-    workspace.set_pins(at, if @pins.has(exit) { others } else { others + [exit] })
+    workspace.set_pins(at, if is_on { others + [exit] } else { others })
   }
 
   <section class="shares">
@@ -59,7 +59,7 @@ pub view Shares(at: Size, exits: Split) {
         is_only={@flows.size == 1}
         on.slide={slide(exit, value)}
         on.release={@drag = none}
-        on.pin={toggle_pin(exit)}
+        on.pin={set_pin(exit, value)}
       />
     }
     <small class="muted">
@@ -72,7 +72,17 @@ pub view Shares(at: Size, exits: Split) {
   </section>
 }
 
-view ShareRow(stream: Stream, is_pinned: Bool, is_only: Bool, on.slide: Share, on.release, on.pin) {
+view ShareRow(
+  stream: Stream,
+  is_pinned: Bool,
+  is_only: Bool,
+  on.slide: Share,
+  on.release,
+  on.pin: Bool,
+) {
+  // A press saves any share that has just been typed, which can turn this pin on or off.
+  var was_pinned_at_press = false
+
   live name = workspace.name_of(stream.link.route.to)
   live percent: Percent = Tenths.units(stream.link.share)
 
@@ -121,7 +131,9 @@ view ShareRow(stream: Stream, is_pinned: Bool, is_only: Bool, on.slide: Share, o
       aria-label="Pin the share to {@name}"
       aria-pressed={is_pinned}
       disabled={is_only}
-      on.click={on.pin()}
+      on.mousedown={@was_pinned_at_press = is_pinned}
+      // A click that a key makes has a count of 0, and no press before it.
+      on.click={on.pin(not if event.click_count == 0 { is_pinned } else { @was_pinned_at_press })}
     >
       <Icon name={icons.pin}/>
     </button>
