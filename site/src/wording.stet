@@ -48,8 +48,14 @@ pub fn service(fraction: F64, wanted: Goal) -> Text {
   percent(fraction)
 }
 
-pub fn possessive(name: Str) -> Text {
-  if name.ends_with("s") { "{name}'" } else { "{name}'s" }
+pub fn possessive_ending(name: Str) -> Str {
+  if name.ends_with("s") { "'" } else { "'s" }
+}
+
+// Does the job of a <bdi> where there can't be markup, so that Hebrew or Arabic text doesn't take a
+// figure after it to its left.
+pub fn isolated(text: Str) -> Text {
+  if text.bytes.all(byte => byte < 128) { text } else { "\u{2068}{text}\u{2069}" }
 }
 
 fn without_point_zero(text: Str) -> Text { text.strip_suffix(".0") else text }
@@ -63,4 +69,4 @@ expect service(0.8004, Goal { percent: 80.0, seconds: 20.0 }) == "80%"
 expect service(0.85243, Goal { percent: 85.24, seconds: 20.0 }) == "85.24%"
 expect entered(9.0) == "9" and entered(2.25) == "2.25"
 expect people(1.0) == "1 person" and people(18.5) == "18.5 people"
-expect possessive("Billing") == "Billing's" and possessive("Sales") == "Sales'"
+expect possessive_ending("Billing") == "'s" and possessive_ending("Sales") == "'"

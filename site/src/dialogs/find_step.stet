@@ -32,7 +32,7 @@ pub view FindStep() {
     >
       view row(at) {
         <span class="row">
-          <KindIcon kind={workspace.plan.steps[at].kind()}/>{workspace.name_of(at)}
+          <KindIcon kind={workspace.plan.steps[at].kind()}/><bdi>{workspace.name_of(at)}</bdi>
         </span>
       }
     </combobox.Combobox>

@@ -13,7 +13,7 @@ pub view Editor(at: Size, ...aside) {
   <aside aria-label="Edit {@step.name}" ...>
     <NumberFields class="fields">
       <header>
-        <h2>"Adjust {@step.name}"</h2>
+        <h2>"Adjust "<bdi>{@step.name}</bdi></h2>
         <button
           class="ghost icon small"
           aria-label="Rename or remove"

@@ -22,7 +22,7 @@ pub view Explorer(at: Size) {
       style.min-height="{fan.trunk + 24.0}px"
     >
       <KindIcon kind={@step.kind()}/>
-      <strong>{@step.name}</strong>
+      <strong><bdi>{@step.name}</bdi></strong>
       <small>
         if workspace.forecast.calls_at(at) is some(calls) {
           {wording.calls(calls)}
@@ -104,22 +104,24 @@ view StreamCard(stream: Stream, direction: Direction, height: F64) {
     data-tip={describe(stream)}
     on.click={follow(stream, direction)}
   >
-    <strong class="clipped">{@name}</strong>
+    <strong class="clipped"><bdi>{@name}</bdi></strong>
     <b>
       if stream.calls is some(calls) { {wording.count(calls)} } else { "Trap" }
     </b>
     if direction == :incoming {
-      <small class="clipped">"{@percent} of {wording.possessive(@name)} calls"</small>
-      <small class="clipped">{stream.label()}</small>
+      <small class="clipped">
+        "{@percent} of "<bdi>{@name}</bdi>"{wording.possessive_ending(@name)} calls"
+      </small>
+      <small class="clipped"><bdi>{stream.label()}</bdi></small>
     } else {
-      <small class="clipped">"{@percent} · {stream.label()}"</small>
+      <small class="clipped">"{@percent} · "<bdi>{stream.label()}</bdi></small>
     }
   </button>
 }
 
 fn describe(stream: Stream) -> Text {
   (from, to) = (workspace.name_of(stream.link.from), workspace.name_of(stream.link.route.to))
-  "{stream.label()}: {wording.percent(stream.link.fraction())} of the calls at {from} go to {to}"
+  "{wording.isolated(stream.label())}: {wording.percent(stream.link.fraction())} of the calls at {from} go to {to}"
 }
 
 // This has the card on the left. The style sheet mirrors it for the outgoing side.

@@ -8,8 +8,10 @@ pub view MovedLinesNotice() {
   <div class="moved-lines alert warning" role="alert">
     <p class="moves">
       for line in workspace.lines_moved key line.at {
+        name = workspace.name_of(line.at)
         <span class="move">
-          "{wording.possessive(workspace.name_of(line.at))} calls went from {line.before} to {line.after}."
+          <bdi>{name}</bdi>
+          "{wording.possessive_ending(name)} calls went from {line.before} to {line.after}."
         </span>
         " "
       }

@@ -45,7 +45,7 @@ view Bars(title: Str, team: Size, rows: [Origin], ...div) {
     for origin in rows {
       part = origin.callers / @callers
       <button class="plain" class.own={origin.step == team} on.click={lens.go_to(origin.step)}>
-        <span class="name clipped">{workspace.name_of(origin.step)}</span>
+        <span class="name clipped"><bdi>{workspace.name_of(origin.step)}</bdi></span>
         <span class="bar" style.width="{origin.callers / rows[0].callers * 100.0}%"></span>
         <b>{wording.hours(origin.hours)}</b>
         <small class="muted">{wording.percent(part)}</small>

@@ -33,7 +33,7 @@ pub view PeriodTable(rota: Rota, periods: [Period], goal: Goal) {
   <data_table.Table table={@table} class="periods" label="Seats in each period" cards={false}>
     view cell(row, field) {
       match field {
-        "name" => "{row.name}"
+        "name" => <bdi>{row.name}</bdi>
         "calls" => "{wording.tenths(row.calls)}"
         "seats" => <strong>{row.seats.with_commas()}</strong>
         "service" => <Service fraction={row.service} goal={goal}/>

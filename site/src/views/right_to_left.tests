@@ -75,3 +75,9 @@ test "every name and note that's drawn is kept apart from the numbers and arrows
   tab.click("Find a step")
   expect_names_apart(tab)
 }
+
+test "a stream's tooltip keeps its route's note apart from the share" {
+  tab = open_marked(examples.swamped_billing())
+  expect tab.attribute(css(".side-outgoing button:nth-of-type(2)"), "data-tip")
+    == "\u{2068}אWants a manager\u{2069}: 8% of the calls at אBilling go to אComplaints"
+}

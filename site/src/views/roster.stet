@@ -57,7 +57,7 @@ view Pick(at: Size, children: view(), ...button) {
 view StepRow(at: Size, step: Step) {
   <Pick at={at} class="step-row">
     <KindIcon kind={step.kind()}/>
-    <span class="name clipped">{step.name}</span>
+    <span class="name clipped"><bdi>{step.name}</bdi></span>
     if workspace.forecast.calls_at(at) is some(calls) {
       <span class="calls muted">{wording.count(calls)}</span>
     } else {
@@ -71,7 +71,7 @@ view TeamRow(at: Size, name: Str, team: Team) {
     ripples.shift_between(workspace.baseline_forecast.hours_at(at), workspace.forecast.hours_at(at))
 
   <Pick at={at} class="team-row">
-    <span class="name clipped">{name}</span>
+    <span class="name clipped"><bdi>{name}</bdi></span>
     if workspace.forecast.outcomes[at].workload is some(workload) {
       <b class="hours">{wording.hours(workload.hours)}</b>
       if workspace.forecast.people_at(at) is some(people) {

@@ -121,7 +121,7 @@ fn team_at(at: Size) -> Team {
 view Cell(row: TeamRow, field: Text) {
   match field {
     "team" => {
-      <button class="link" on.click={lens.go_to(row.at)}>{row.team}</button>
+      <button class="link" on.click={lens.go_to(row.at)}><bdi>{row.team}</bdi></button>
       if @target.is_on and team_at(row.at).goal is some(own) {
         <small class="own-goal muted">{wording.goal(own)}</small>
       }

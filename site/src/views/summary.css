@@ -6,7 +6,7 @@ dl > div { padding-left: 0.7rem; border-left: 2px solid var(--border) }
 dd { margin: 0 }
 dt, .note { font-size: 0.78rem; color: var(--muted-foreground) }
 .figure { font-size: 1.4rem; font-weight: 650; line-height: 1.25 }
-.peak { margin: 0.6rem 0 0; padding-block: 0.4rem; overflow-wrap: anywhere }
+.peak { display: block; margin: 0.6rem 0 0; padding-block: 0.4rem; overflow-wrap: anywhere }
 
 @container (width >= 36rem) {
   dl { grid-template-columns: repeat(4, auto) }

@@ -16,7 +16,7 @@ pub view Summary(at: Size) {
 
   <section class="summary">
     <header>
-      <h2>{@step.name}</h2>
+      <h2><bdi>{@step.name}</bdi></h2>
       <span class="badge">{@step.kind().label}</span>
       if @step.role is :team(team)
           and workspace.forecast.people_at(at) is some(people)
@@ -41,8 +41,9 @@ pub view Summary(at: Size) {
         target = workspace.plan.target
         if rota.unfilled_peak(team.staff) is some(peak) {
           <p class="peak alert warning">
-            "{@step.name} has enough people for the week, but {target.periods[peak].name} has "
-            "{rota.periods[peak].seats().with_noun("seat")}, which is more than its {wording.people(team.staff)}."
+            <bdi>{@step.name}</bdi>" has enough people for the week, but "
+            <bdi>{target.periods[peak].name}</bdi>
+            " has {rota.periods[peak].seats().with_noun("seat")}, which is more than its {wording.people(team.staff)}."
           </p>
         }
         <PeriodTable rota={rota} periods={target.periods} goal={goal_of(team, target)}/>

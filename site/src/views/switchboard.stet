@@ -49,7 +49,7 @@ view Jack(at: Size) {
     on.click={workspace.center_on(at)}
   >
     <KindIcon kind={workspace.plan.steps[at].kind()}/>
-    <strong class="clipped">{workspace.name_of(at)}</strong>
+    <strong class="clipped"><bdi>{workspace.name_of(at)}</bdi></strong>
     <span>
       if @calls is some(calls) { {wording.count(calls)} } else { "Trap" }
     </span>

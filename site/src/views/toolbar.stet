@@ -44,7 +44,7 @@ view PlanMenu() {
   <menus.Menu id="plan-menu" class="ghost plan" aria-label="Plan: {workspace.plan.title}">
     view label() {
       <Icon name={icons.folder_open}/>
-      <span class="wide-only clipped">{workspace.plan.title}</span>
+      <span class="wide-only clipped"><bdi>{workspace.plan.title}</bdi></span>
       <Icon name={icons.chevron_down} class="wide-only"/>
     }
     <menus.MenuItem on.click={modal.open(:open_plan)}>"New or open…"</menus.MenuItem>

@@ -27,7 +27,7 @@ pub view TrailBar() {
                 aria-current={if i == @trail.focus { "step" } else { "false" }}
                 on.click={workspace.move_to_stop(i)}
               >
-                <span class="stop clipped">{workspace.name_of(step)}</span>
+                <span class="stop clipped"><bdi>{workspace.name_of(step)}</bdi></span>
                 if @counts is some(counts) { <b>{wording.count(counts[i])}</b> }
               </button>
             </li>
@@ -60,7 +60,7 @@ view Verdict(calls: F64, end: Size) {
 
   if calls > 0.0 {
     part = calls / all_calls
-    " That's {wording.percent(part)} of the calls at {workspace.name_of(end)}"
+    " That's {wording.percent(part)} of the calls at "<bdi>{workspace.name_of(end)}</bdi>
     if workspace.forecast.hours_at(end) is some(hours) {
       ", and {wording.hours(hours * part)} of its work"
     }

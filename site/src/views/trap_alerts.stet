@@ -12,7 +12,7 @@ pub view TrapAlerts() {
         <strong>"Trap: a loop with no way out"</strong>
         for step in trap.steps {
           <button class="small" on.click={lens.go_to(step)}>
-            <span class="clipped">{workspace.name_of(step)}</span>
+            <span class="clipped"><bdi>{workspace.name_of(step)}</bdi></span>
           </button>
         }
       </p>

@@ -51,7 +51,14 @@ pub view WhatIf() {
     </header>
     <ul class="changes">
       for at in @study.changed_steps() {
-        <li><strong>"{workspace.name_of(at)}: "</strong>{differences(@study, at).join(", ")}</li>
+        <li>
+          <strong><bdi>{workspace.name_of(at)}</bdi>": "</strong>
+          for i, difference in differences(@study, at) key i {
+            if i > 0 { ", " }
+            if difference.route_to is some(to) { <bdi>{workspace.name_of(to)}</bdi>" " }
+            {difference.text}
+          }
+        </li>
       }
     </ul>
     <div class="ripples">
@@ -62,7 +69,7 @@ pub view WhatIf() {
             people={ripple.people}
             is_staffed={workspace.forecast.people_at(ripple.team) is not none}
           />
-          <strong class="clipped">{workspace.name_of(ripple.team)}</strong>
+          <strong class="clipped"><bdi>{workspace.name_of(ripple.team)}</bdi></strong>
           <small class="muted">
             if ripple.distance == 0 {
               "changed here"
@@ -116,13 +123,17 @@ pub view ShiftBadge(shift: Shift, unit: Str = "h") {
   }
 }
 
-fn differences(study: Study, at: Size) -> List<Text> {
+// `route_to` is the step that a changed share leads to.
+data Difference { text: Text, route_to: Size? = none }
+
+fn differences(study: Study, at: Size) -> List<Difference> {
   var found = role_differences(study.baseline.steps[at].role, study.plan.steps[at].role)
+    .map(text => Difference { text })
   before = study.baseline.links_from(at)
   for exit, link in study.plan.links_from(at) {
     if link.share == before[exit].share { continue }
     (was, now) = (wording.percent(before[exit].fraction()), wording.percent(link.fraction()))
-    found.push("{study.plan.steps[link.route.to].name} {was} → {now}")
+    found.push(Difference { text: "{was} → {now}", route_to: link.route.to })
   }
 
   found
