@@ -28,6 +28,10 @@ pub fn enter(tab: BrowserTab, field: Str, text: Str) {
   tab.press("enter")
 }
 
+pub fn press(tab: BrowserTab, target: Str, is_touch: Bool) {
+  if is_touch { tab.tap(target) } else { tab.click(target) }
+}
+
 pub fn shares_to(tab: BrowserTab, names: [Str]) -> List<Text> {
   names.map(name => tab.value("Share to {name}"))
 }

@@ -1,7 +1,7 @@
 import random
 import test_tabs { BrowserTab, css, open_tab }
 import ../rules/random_plans { pick }
-import ./browsing { center, centered, enter, figures, follow_in, pinned, remove_route, shares_to }
+import ./browsing { center, centered, enter, figures, follow_in, pinned, press, remove_route, shares_to }
 
 with test_tabs
 
@@ -178,10 +178,6 @@ test "tabbing through the shares pins nothing" {
   for _ in 0..12 { tab.press("tab") }
 
   expect tab.is_focused("Share to Hung up") and pinned(tab) == []
-}
-
-fn press(tab: BrowserTab, target: Str, is_touch: Bool) {
-  if is_touch { tab.tap(target) } else { tab.click(target) }
 }
 
 test "a pin that shows as off is turned on, straight after its share is typed" {
