@@ -4,6 +4,7 @@ import widgets/tooltips
 import ./commands
 import ./dialogs/dialogs { OpenDialog }
 import ./lens { Lens }
+import ./presses
 import ./views/editor { Editor }
 import ./views/explorer { Explorer, Legend }
 import ./views/moved_lines_notice { MovedLinesNotice }
@@ -24,6 +25,7 @@ view Page() {
 
   <div
     class="app"
+    on.mount={presses.watch()}
     on.keydown={if @listener.press(event, commands.all) is some(chosen) { commands.run(chosen) }}
   >
     <Toolbar class="toolbar"/>

@@ -1,6 +1,6 @@
 // Where the centered team's work originates, however many steps away that is.
 import ../rules/origins { Origin, Origins }
-import ../lens
+import ../presses { StepButton }
 import ../wording
 import ../workspace
 
@@ -44,12 +44,12 @@ view Bars(title: Str, team: Size, rows: [Origin], ...div) {
     <h4 class="eyebrow">{title}</h4>
     for origin in rows {
       part = origin.callers / @callers
-      <button class="plain" class.own={origin.step == team} on.click={lens.go_to(origin.step)}>
+      <StepButton class="plain" class.own={origin.step == team} at={origin.step}>
         <span class="name clipped"><bdi>{workspace.name_of(origin.step)}</bdi></span>
         <span class="bar" style.width="{origin.callers / rows[0].callers * 100.0}%"></span>
         <b>{wording.hours(origin.hours)}</b>
         <small class="muted">{wording.percent(part)}</small>
-      </button>
+      </StepButton>
     }
   </div>
 }

@@ -8,7 +8,7 @@ import ../rules/forecast { Forecast }
 import ../rules/plan { Plan, Team }
 import ../rules/rota { goal_of }
 import ../rules/workload { is_short }
-import ../lens
+import ../presses { StepButton }
 import ../wording
 import ../workspace
 import ./target_bar { TargetBar }
@@ -121,7 +121,7 @@ fn team_at(at: Size) -> Team {
 view Cell(row: TeamRow, field: Text) {
   match field {
     "team" => {
-      <button class="link" on.click={lens.go_to(row.at)}><bdi>{row.team}</bdi></button>
+      <StepButton class="link" at={row.at}><bdi>{row.team}</bdi></StepButton>
       if @target.is_on and team_at(row.at).goal is some(own) {
         <small class="own-goal muted">{wording.goal(own)}</small>
       }

@@ -1,6 +1,6 @@
 // Reports each loop that has no way out.
 import icons { Icon }
-import ../lens
+import ../presses { StepButton }
 import ../wording
 import ../workspace
 
@@ -11,9 +11,9 @@ pub view TrapAlerts() {
         <Icon name={icons.triangle_alert}/>
         <strong>"Trap: a loop with no way out"</strong>
         for step in trap.steps {
-          <button class="small" on.click={lens.go_to(step)}>
+          <StepButton class="small" at={step}>
             <span class="clipped"><bdi>{workspace.name_of(step)}</bdi></span>
-          </button>
+          </StepButton>
         }
       </p>
       <p>

@@ -3,7 +3,7 @@ import icons { Icon }
 import ../rules/plan { Role }
 import ../rules/ripples { Shift }
 import ../rules/study { Study }
-import ../lens
+import ../presses { StepButton }
 import ../wording
 import ../workspace
 
@@ -63,7 +63,7 @@ pub view WhatIf() {
     </ul>
     <div class="ripples">
       for ripple in @affected {
-        <button class="plain" on.click={lens.go_to(ripple.team)}>
+        <StepButton class="plain" at={ripple.team}>
           <Shifts
             hours={ripple.hours}
             people={ripple.people}
@@ -77,7 +77,7 @@ pub view WhatIf() {
               "{ripple.distance.with_noun("step", "steps")} away"
             }
           </small>
-        </button>
+        </StepButton>
       }
       if @affected.is_empty() {
         <p class="muted">
