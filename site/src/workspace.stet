@@ -101,7 +101,9 @@ pub fn enter_counts(at: Size, counted: [Int]) {
   (before, last_revision) = (copy @forecast, @revision)
   if not commit(with_counts(@study, at, counted)) { return }
   set_pins(at, [])
-  if @revision != last_revision { @lines_moved = moved_lines.find(@plan, before, @forecast, at) }
+  if @revision != last_revision {
+    @lines_moved = moved_lines.find(@plan, before, @forecast, at)
+  }
 }
 
 // Adds a step, with a route to it from `source`. One that has no source is centered.

@@ -49,7 +49,10 @@ pub view EnterCounts(at: Size) {
       for exit, stream in @flows key exit {
         name = workspace.name_of(stream.link.route.to)
         <label>
-          <span><strong><bdi>{name}</bdi></strong>" "<small class="muted"><bdi>{stream.label()}</bdi></small></span>
+          <span>
+            <strong><bdi>{name}</bdi></strong>" "
+            <small class="muted"><bdi>{stream.label()}</bdi></small>
+          </span>
           <input
             inputmode="numeric"
             aria-invalid={parse_count(@typed[exit]) is none}

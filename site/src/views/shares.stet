@@ -91,7 +91,9 @@ view ShareRow(
     role="group"
     aria-label="{@name}: {stream.label()}"
   >
-    <p class="clipped"><strong><bdi>{@name}</bdi></strong>" "<small class="muted"><bdi>{stream.label()}</bdi></small></p>
+    <p class="clipped">
+      <strong><bdi>{@name}</bdi></strong>" "<small class="muted"><bdi>{stream.label()}</bdi></small>
+    </p>
     <button
       class="ghost icon small"
       aria-label="Edit the route to {@name}"

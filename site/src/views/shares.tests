@@ -1,7 +1,9 @@
 import random
 import test_tabs { BrowserTab, css, open_tab }
 import ../rules/random_plans { pick }
-import ./browsing { center, centered, enter, figures, follow_in, pinned, press, remove_route, shares_to }
+import ./browsing {
+  center, centered, enter, figures, follow_in, pinned, press, remove_route, shares_to,
+}
 
 with test_tabs
 
