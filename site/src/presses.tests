@@ -1,7 +1,5 @@
 // A click or a tap straight after a number is typed, without Enter.
 import test_tabs { BrowserTab, css, open_tab, role }
-import ./rules/examples
-import ./rules/study { Study }
 import ./views/browsing { all_hours, center, centered, enter, press }
 
 with test_tabs
@@ -114,4 +112,32 @@ test "a press on Undo while it's off only saves the number" {
   }
 
   expect tab.texts(css(".changes li")) == ["Billing: 8 → 9 minutes"]
+}
+
+test "a click on Redo saves the number that was just typed, which leaves nothing to redo" {
+  set_time_limit(120s)
+  tab = open_tab("/")
+  tab.resize(1440, 900)
+  enter(tab, "Minutes a call", "9")
+  tab.click("Undo")
+  tab.type("Minutes a call", "10")
+  tab.click("Redo")
+  expect tab.texts(css(".changes li")) == ["Billing: 8 → 10 minutes"]
+  expect tab.texts(css("nav .hours"))[0] == "435.7 h" and tab.is_disabled("Redo")
+
+  tab.click("Undo")
+  expect tab.texts(css("nav .hours"))[0] == "348.6 h" and tab.is_disabled("Undo")
+}
+
+test "one click leaves a number that isn't valid, and saves nothing" {
+  set_time_limit(120s)
+  tab = open_tab("/")
+  tab.resize(1440, 900)
+  tab.type("Minutes a call", "1441")
+  center(tab, "Tech support")
+  expect centered(tab) == "Tech support" and tab.texts(css("nav .hours"))[0] == "348.6 h"
+  expect not tab.is_visible("Put back") and tab.is_disabled("Undo")
+
+  center(tab, "Billing")
+  expect tab.value("Minutes a call") == "8"
 }

@@ -327,3 +327,23 @@ test "the notice is in view on a phone or a laptop, even with the most lines" {
   expect 0.0 <= box.y and box.y + box.height <= F64(height)
   expect not tab.overflows_horizontally(css("html"))
 }
+
+test "Redo doesn't bring the notice back, and a reload keeps the shares without their pins" {
+  set_time_limit(120s)
+  tab = open_tab("/")
+  tab.resize(1440, 900)
+  save_counts(tab, "Sales number", ["1800"])
+  expect notice(tab).starts_with("Main number's calls")
+  for button in ["Undo", "Redo"] { tab.click(button) }
+
+  expect listed_calls(tab)[0] == "12,315" and overall(tab) == "+41.3 h" and notice(tab) == ""
+
+  center(tab, "Billing")
+  browsing.enter(tab, "Share to Complaints", "20")
+  expect pinned(tab) == ["Complaints"]
+  tab.reload()
+  center(tab, "Billing")
+  expect shares(tab) == "58.9 20.0 5.1 10.0 6.0" and pinned(tab) == [] and tab.is_disabled("Undo")
+  browsing.enter(tab, "Share to Resolved", "60")
+  expect shares(tab) == "60 19.1 4.9 10.0 6.0"
+}

@@ -119,3 +119,15 @@ test "during a what-if at another step, only a route at 0% in both plans can be 
   expect tab.texts(css(".share strong")) == ["Resolved", "Billing"]
   expect tab.texts(css(".overall .shift")) == ["+352.7 h"]
 }
+
+test "a route's note is trimmed, a blank one gives way to its kind, and neither is a what-if" {
+  set_time_limit(120s)
+  tab = open_tab("/")
+  tab.resize(1440, 900)
+  for (typed, shown) in [("  Asks for a refund ", "Asks for a refund"), (" ", "Transfer")] {
+    tab.click("Edit the route to Complaints")
+    enter(tab, "Note (optional)", typed)
+    expect tab.texts(css(".side-outgoing button"))[1] == "Complaints 249 8% · {shown}"
+    expect not tab.is_visible("Put back")
+  }
+}

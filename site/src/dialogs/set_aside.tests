@@ -158,3 +158,24 @@ test "tabs share the plan that's set aside, and one that slept can't erase it" {
   expect asleep.stored(:local, "study") == first.stored(:local, "study")
   expect offered(asleep) == "Harbor Broadband"
 }
+
+// The first sentence of "New or open…", which this leaves open.
+fn forewarning(tab: BrowserTab) -> Text {
+  pick_from_plan_menu(tab, "New or open…")
+  tab.texts(css("dialog p.muted"))[0].cut_text(" You can").0
+}
+
+test "the dialog says what an opening will do with the plan that's open" {
+  set_time_limit(120s)
+  tab = open_tab("/")
+  tab.resize(1440, 900)
+  expect forewarning(tab) == "This replaces Harbor Broadband, which you haven't changed."
+  tab.click("Cancel")
+  enter(tab, "Minutes a call", "9")
+  expect forewarning(tab) == "This sets Harbor Broadband aside, to bring back from here."
+
+  tab.click(css("dialog strong", text: "The City Hall runaround"))
+  browsing.center(tab, "Front desk")
+  enter(tab, "Minutes a call", "9")
+  expect forewarning(tab) == "This sets City Hall aside, in place of the one that's set aside now."
+}

@@ -83,3 +83,24 @@ test "steps that nothing leads to are removed without a question, until one is l
   tab.click("Rename or remove")
   expect not tab.is_visible("Remove step…")
 }
+
+test "a menu that nothing leads to is centered, and can be a trap that catches nobody" {
+  set_time_limit(120s)
+  tab = open_tab("/")
+  tab.resize(1440, 900)
+  tab.click("Add a step")
+  tab.type("Kind", "Menu")
+  tab.type("Gets calls from", "Nowhere yet")
+  tab.type("Passes its calls to", "Billing")
+  enter(tab, "Name", "Night menu")
+  expect centered(tab) == "Night menu" and figures(tab) == ["0", "0"]
+  expect tab.is_visible("No route leads here yet.") and not tab.is_visible("Put back")
+
+  tab.click("Add a route")
+  tab.type("Goes to", "Night menu")
+  tab.click("Add")
+  enter(tab, "Share to Night menu", "100")
+  expect tab.texts(css(".trap button")) == ["Night menu"]
+  expect tab.texts(css(".caught")) == ["No caller reaches it yet."]
+  expect browsing.all_hours(tab) == "1,984.6 h" and tab.is_visible("No team's hours change.")
+}
