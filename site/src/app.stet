@@ -4,7 +4,7 @@ import widgets/tooltips
 import ./commands
 import ./dialogs/dialogs { OpenDialog }
 import ./lens { Lens }
-import ./presses
+import ./typed_numbers
 import ./views/editor { Editor }
 import ./views/explorer { Explorer, Legend }
 import ./views/moved_lines_notice { MovedLinesNotice }
@@ -25,7 +25,7 @@ view Page() {
 
   <div
     class="app"
-    on.mount={presses.watch()}
+    on.mount={typed_numbers.watch_presses()}
     on.keydown={if @listener.press(event, commands.all) is some(chosen) { commands.run(chosen) }}
   >
     <Toolbar class="toolbar"/>

@@ -3,8 +3,8 @@ import icons { Icon }
 import ../modal
 import ../rules/plan { Role, Team }
 import ../rules/target { Goal }
+import ../typed_numbers { NumberFields }
 import ../workspace
-import ./number_fields { NumberFields }
 import ./shares { Shares }
 
 pub view Editor(at: Size, ...aside) {

@@ -1,6 +1,7 @@
 // The centered step, with the streams that come in on its left and go out on its right.
 import ../rules/streams { Passage, Stream }
 import ../rules/trail { Direction }
+import ../typed_numbers { ShapeButton }
 import ../wording
 import ../workspace
 import ./fan { Ribbon }
@@ -71,13 +72,14 @@ view Side(direction: Direction, flows: [Stream], dialed: F64? = none) {
     </div>
     <svg viewBox="0 -50 100 100" preserveAspectRatio="none" aria-hidden="true">
       for i, stream in flows key (stream.link.from, stream.link.exit) {
-        <Band
-          ribbon={@ribbons[i]}
+        <ShapeButton
           class="followable passage-{stream.passage.name}"
           class.endless={stream.calls is none}
           class.on-trail={workspace.trail.continues_by(stream.link, direction)}
           on.click={follow(stream, direction)}
-        />
+        >
+          <Band ribbon={@ribbons[i]}/>
+        </ShapeButton>
       }
       if dialed is not none {
         <Band ribbon={@ribbons[flows.size]} class="passage-choice"/>

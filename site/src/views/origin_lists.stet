@@ -1,6 +1,6 @@
 // Where the centered team's work originates, however many steps away that is.
 import ../rules/origins { Origin, Origins }
-import ../presses { StepButton }
+import ../typed_numbers { StepButton }
 import ../wording
 import ../workspace
 

@@ -5,6 +5,7 @@ import ../rules/split { Share, Split }
 import ../rules/streams { Stream }
 import ../rules/study { Change }
 import ../rules/tuning
+import ../typed_numbers { ToggleButton }
 import ../wording
 import ../workspace
 
@@ -80,9 +81,6 @@ view ShareRow(
   on.release,
   on.pin: Bool,
 ) {
-  // A press saves any share that has just been typed, which can turn this pin on or off.
-  var was_pinned_at_press = false
-
   live name = workspace.name_of(stream.link.route.to)
   live percent: Percent = Tenths.units(stream.link.share)
 
@@ -128,16 +126,14 @@ view ShareRow(
       />
       "%"
     </span>
-    <button
+    <ToggleButton
       class="ghost icon small pin"
       aria-label="Pin the share to {@name}"
-      aria-pressed={is_pinned}
       disabled={is_only}
-      on.mousedown={@was_pinned_at_press = is_pinned}
-      // A click that a key makes has a count of 0, and no press before it.
-      on.click={on.pin(not if event.click_count == 0 { is_pinned } else { @was_pinned_at_press })}
+      is_on={is_pinned}
+      on.turn={on.pin(value)}
     >
       <Icon name={icons.pin}/>
-    </button>
+    </ToggleButton>
   </div>
 }

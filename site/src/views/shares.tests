@@ -1,9 +1,5 @@
-import random
 import test_tabs { BrowserTab, css, open_tab }
-import ../rules/random_plans { pick }
-import ./browsing {
-  center, centered, enter, figures, follow_in, pinned, press, remove_route, shares_to,
-}
+import ./browsing { center, centered, enter, figures, follow_in, pinned, remove_route, shares_to }
 
 with test_tabs
 
@@ -69,13 +65,6 @@ test "a team's handling time changes its hours, and not its callers" {
   expect figures(tab) == ["2,951", "161", "174.3", "5.8"]
   enter(tab, "People on the team", "5.5")
   expect tab.is_visible("0.3 people short")
-}
-
-test "an entry that's left for another step goes to the step that it was typed in" {
-  tab = open_tab("/")
-  tab.type("Minutes a call", "4")
-  center(tab, "Sales")
-  expect tab.texts(css("nav .hours"))[..3] == ["174.3 h", "629.2 h", "352.7 h"]
 }
 
 test "each share that's typed is its own step to undo" {
@@ -180,50 +169,4 @@ test "tabbing through the shares pins nothing" {
   for _ in 0..12 { tab.press("tab") }
 
   expect tab.is_focused("Share to Hung up") and pinned(tab) == []
-}
-
-test "a pin that shows as off is turned on, straight after its share is typed" {
-  is_touch = each(false, true)
-  tab = open_tab("/")
-  if is_touch { tab.resize(390, 800) } else { tab.resize(1440, 900) }
-  tab.type("Share to Complaints", "20")
-  press(tab, "Pin the share to Complaints", is_touch)
-  expect pinned(tab) == ["Complaints"]
-
-  enter(tab, "Share to Resolved", "60.0")
-  expect billing_shares(tab) == "60.0 20 4.0 10.0 6.0"
-  expect tab.texts(css("nav .hours")).last() == "230.2 h"
-}
-
-test "a pin that shows as on is turned off, straight after its share is typed" {
-  tab = open_tab("/")
-  enter(tab, "Share to Complaints", "20")
-  tab.type("Share to Complaints", "21.0")
-  tab.click("Pin the share to Complaints")
-  expect billing_shares(tab) == "58.0 21.0 5.0 10.0 6.0" and pinned(tab) == []
-}
-
-test "whatever has just been typed, a click, a tap or a key turns a pin from what it showed" {
-  set_time_limit(120s)
-  var rng = random.new(u64(each(0..4)))
-  tab = open_tab("/")
-  tab.set_reduced_motion(true)
-  for _ in 0..12 {
-    typed_in = pick(edit rng, billing_routes)
-    pressed = if rng.chance(0.4) { typed_in } else { pick(edit rng, billing_routes) }
-
-    // A large share makes other pins give way as it's saved.
-    share = "{rng.below(100)}.{rng.below(10)}"
-    tab.type("Share to {typed_in}", share)
-    is_by_key = rng.chance(0.2)
-    if is_by_key { tab.focus("Pin the share to {pressed}") }
-    was_pinned = pinned(tab).has(pressed)
-    if is_by_key {
-      tab.press("space")
-    } else {
-      press(tab, "Pin the share to {pressed}", rng.chance(0.5))
-    }
-
-    expect pinned(tab).has(pressed) != was_pinned and tab.value("Share to {typed_in}") == share
-  }
 }

@@ -8,7 +8,7 @@ import ../rules/forecast { Forecast }
 import ../rules/plan { Plan, Team }
 import ../rules/rota { goal_of }
 import ../rules/workload { is_short }
-import ../presses { StepButton }
+import ../typed_numbers { StepButton }
 import ../wording
 import ../workspace
 import ./target_bar { TargetBar }

@@ -1,6 +1,6 @@
 // Reports each loop that has no way out.
 import icons { Icon }
-import ../presses { StepButton }
+import ../typed_numbers { StepButton }
 import ../wording
 import ../workspace
 

@@ -3,7 +3,7 @@ import icons { Icon }
 import ../rules/plan { Role }
 import ../rules/ripples { Shift }
 import ../rules/study { Study }
-import ../presses { StepButton }
+import ../typed_numbers { StepButton }
 import ../wording
 import ../workspace
 
