@@ -4,6 +4,8 @@ import widgets/tooltips
 import ./commands
 import ./dialogs/dialogs { OpenDialog }
 import ./lens { Lens }
+import ./marks
+import ./saving
 import ./typed_numbers
 import ./views/editor { Editor }
 import ./views/explorer { Explorer, Legend }
@@ -31,7 +33,7 @@ view Page() {
     <Toolbar class="toolbar"/>
     <Roster class="roster"/>
     <Stage/>
-    <Editor class="editor" key={workspace.center} at={workspace.center}/>
+    <Editor class="editor" key={marks.center} at={marks.center}/>
     <div class="dock">
       <MovedLinesNotice/>
       if workspace.study.is_draft { <StartComparing/> }
@@ -44,12 +46,12 @@ view Page() {
 
 view Stage() {
   <main>
-    if workspace.is_save_unreadable {
+    if saving.is_unreadable {
       <p class="alert warning">
         "The plan saved in this browser couldn't be read, so this is the example."
       </p>
     }
-    if workspace.was_out_of_date {
+    if saving.was_out_of_date {
       <p class="alert warning" role="alert">
         "The plan had been changed in another tab, so your last edit wasn't made. This is the newer plan."
       </p>
@@ -66,7 +68,7 @@ view Stage() {
     </tabs.Tabs>
     <tabs.Panel id="lens" class="panel">
       match lens.current {
-        :streams => <CenteredStep at={workspace.center}/>
+        :streams => <CenteredStep at={marks.center}/>
         :switchboard => {
           <Switchboard/>
           <Legend/>

@@ -1,7 +1,7 @@
 // The keyboard shortcuts.
 import widgets/shortcuts { Command }
+import ./history
 import ./modal { Modal }
-import ./workspace
 
 pub type Action = undo | redo | open(Modal)
 
@@ -14,8 +14,8 @@ pub const all: List<Command<Action>> = [
 
 pub fn run(chosen: Action) {
   match chosen {
-    :undo => workspace.step_back()
-    :redo => workspace.step_forward()
+    :undo => history.step_back()
+    :redo => history.step_forward()
     :open(dialog) => modal.open(dialog)
   }
 }

@@ -1,5 +1,5 @@
 // Which view of the plan fills the middle of the page.
-import ./workspace
+import ./marks
 
 pub table Lens | label: Str {
   streams      | "Streams"
@@ -13,7 +13,7 @@ pub fn choose(lens: Lens) { @current = lens }
 
 // Centers a step, and makes sure that the person can see that it has been.
 pub fn go_to(step: Size) {
-  workspace.center_on(step)
+  marks.center_on(step)
   if @current == :staffing { @current = :streams }
   Window.scroll_into_view("lens")
 }

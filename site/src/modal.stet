@@ -1,5 +1,5 @@
 // Which dialog is open.
-import ./workspace
+import ./saving
 
 pub type Modal =
   | new_step
@@ -18,14 +18,13 @@ var requested_at = 0
 
 // A change to the plan closes the dialog, since the step that it's about may have moved or gone.
 // The search and the help aren't about one step.
-live is_outdated =
-  @requested_at != workspace.revision and @requested is not some(:find_step | :help)
+live is_outdated = @requested_at != saving.revision and @requested is not some(:find_step | :help)
 
 pub live current = if @is_outdated { none } else { @requested }
 
 pub fn open(modal: Modal) {
   @requested = modal
-  @requested_at = workspace.revision
+  @requested_at = saving.revision
 }
 
 pub fn close() { @requested = none }

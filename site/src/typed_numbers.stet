@@ -2,8 +2,8 @@
 // keys for Undo and Redo, and at a click or a tap on some other control.
 import browser
 import ./commands { Action }
+import ./history
 import ./lens
-import ./workspace
 
 const fields_id = "number-fields"
 const number_field = "#{fields_id} input[inputmode]"
@@ -62,7 +62,7 @@ pub view NumberFields(children: view(), ...div) {
     key.prevent_default()
     if has_unsaved_typing(field) {
       if chosen == :undo { undo_typing(field) }
-    } else if chosen == :redo and not workspace.can_redo and @typing is :undone(typed) {
+    } else if chosen == :redo and not history.can_redo and @typing is :undone(typed) {
       redo_typing(field, copy typed)
     } else {
       pass_to_plan(chosen)

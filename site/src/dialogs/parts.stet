@@ -1,5 +1,6 @@
 // The pieces that several dialogs use.
 import widgets/dialog
+import ../marks
 import ../modal
 import ../rules/plan { Kind }
 import ../workspace
@@ -52,7 +53,7 @@ pub view StepSelect(
 pub action ask_for_newest_share(at: Size) {
   restart if running
 
-  if workspace.center != at { workspace.center_on(at) }
+  if marks.center != at { marks.center_on(at) }
   exit = workspace.plan.links_from(at).size - 1
   await next_draw()
   Window.focus("share-{exit}")

@@ -17,7 +17,7 @@ pub view PlanSettings() {
   live title = Name.of(unicode.trim(@typed_title))
 
   fn save() {
-    workspace.apply(:describe_plan(@title else return, @hours else return))
+    workspace.make_change(:describe_plan(@title else return, @hours else return))
     modal.close()
   }
 

@@ -1,4 +1,5 @@
 // Adding, changing and removing a step's routes.
+import ../marks
 import ../modal
 import ../rules/split { Route }
 import ../rules/study { Change }
@@ -7,7 +8,7 @@ import ./parts { FormDialog, StepSelect }
 
 pub view NewRoute(at: Size) {
   fn add(route: Route) {
-    if workspace.apply(:add_route(at, route)) { parts.ask_for_newest_share(at) }
+    if workspace.make_change(:add_route(at, route)) { parts.ask_for_newest_share(at) }
   }
 
   <RouteForm at={at} route={none} accept="Add" on.save={add(value)}/>
@@ -18,15 +19,19 @@ pub view EditRoute(at: Size, exit: Size) {
   live links = workspace.plan.links_from(at)
 
   fn remove() {
-    removal: Change = :remove_route(at, exit, workspace.pins.at(at))
-    if workspace.study.allows(removal) { workspace.apply(removal) } else { @is_refused = true }
+    removal: Change = :remove_route(at, exit, marks.pins.at(at))
+    if workspace.study.allows(removal) {
+      workspace.make_change(removal)
+    } else {
+      @is_refused = true
+    }
   }
 
   <RouteForm
     at={at}
     route={@links[exit].route}
     accept="Save"
-    on.save={workspace.apply(:reroute(at, exit, value))}
+    on.save={workspace.make_change(:reroute(at, exit, value))}
   >
     if @links.size > 1 {
       <button type="button" class="danger end" on.click={remove()}>"Remove route"</button>

@@ -1,5 +1,6 @@
 // Adding, renaming and removing steps.
 import unicode
+import ../marks
 import ../modal
 import ../rules/plan { Callers, Kind, Minutes, Name, People, Role, Step, Team }
 import ../rules/split { Route, Split }
@@ -12,10 +13,10 @@ pub view NewStep() {
   var callers: Callers? = 1000
   var minutes: Minutes? = 6.0
   var staff: People? = 5.0
-  var source = if workspace.plan.steps[workspace.center].exits is none {
+  var source = if workspace.plan.steps[marks.center].exits is none {
     none
   } else {
-    some(workspace.center)
+    some(marks.center)
   }
 
   var next: Size? = workspace.plan.positions_of(:ending).first()
@@ -77,7 +78,7 @@ pub view EditStep(at: Size) {
   var is_removing = false
 
   fn rename() {
-    workspace.apply(:rename(at, free_name(@name, own: at) else return))
+    workspace.make_change(:rename(at, free_name(@name, own: at) else return))
     modal.close()
   }
 
@@ -113,7 +114,7 @@ view RemoveStep(at: Size) {
     title="Remove {workspace.name_of(at)}?"
     accept="Remove"
     can_accept={@heir is not none}
-    on.accept={workspace.apply(:remove_step(at, @heir else return))}
+    on.accept={workspace.make_change(:remove_step(at, @heir else return))}
   >
     if @feeders > 0 {
       <p>

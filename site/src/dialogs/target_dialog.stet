@@ -59,7 +59,7 @@ pub view EditTarget() {
       return
     }
 
-    workspace.apply(:set_target(target))
+    workspace.make_change(:set_target(target))
     modal.close()
   }
 

@@ -23,11 +23,11 @@ pub view Editor(at: Size, ...aside) {
           <Icon name={icons.pencil}/>
         </button>
       </header>
-      <Numbers role={@step.role} on.set={workspace.apply(:set_role(at, value))}/>
+      <Numbers role={@step.role} on.set={workspace.make_change(:set_role(at, value))}/>
       if workspace.plan.target.is_on and @step.role is :team(team) {
         <OwnGoal
           goal={team.goal}
-          on.set={workspace.apply(:set_role(at, :team(Team { ..team, goal: value })))}
+          on.set={workspace.make_change(:set_role(at, :team(Team { ..team, goal: value })))}
         />
       }
       if @step.exits is some(exits) {

@@ -1,4 +1,5 @@
 // The centered step, with the streams that come in on its left and go out on its right.
+import ../marks
 import ../rules/streams { Passage, Stream }
 import ../rules/trail { Direction }
 import ../typed_numbers { ShapeButton }
@@ -75,7 +76,7 @@ view Side(direction: Direction, flows: [Stream], dialed: F64? = none) {
         <ShapeButton
           class="followable passage-{stream.passage.name}"
           class.endless={stream.calls is none}
-          class.on-trail={workspace.trail.continues_by(stream.link, direction)}
+          class.on-trail={marks.trail.continues_by(stream.link, direction)}
           on.click={follow(stream, direction)}
         >
           <Band ribbon={@ribbons[i]}/>
@@ -90,7 +91,7 @@ view Side(direction: Direction, flows: [Stream], dialed: F64? = none) {
 }
 
 fn follow(stream: Stream, direction: Direction) {
-  workspace.follow(stream.link, direction)
+  marks.follow(stream.link, direction)
   Window.focus("hub")
 }
 
@@ -101,7 +102,7 @@ view StreamCard(stream: Stream, direction: Direction, height: F64) {
   <button
     class="plain stream passage-{stream.passage.name}"
     class.endless={stream.calls is none}
-    class.on-trail={workspace.trail.continues_by(stream.link, direction)}
+    class.on-trail={marks.trail.continues_by(stream.link, direction)}
     style.height="{height}px"
     data-tip={describe(stream)}
     on.click={follow(stream, direction)}

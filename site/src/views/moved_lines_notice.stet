@@ -1,13 +1,14 @@
 // Says which other lines' calls were changed by the counts that have just been saved.
+import ../line_notice
 import ../wording
 import ../workspace
 
 pub view MovedLinesNotice() {
-  if workspace.lines_moved.is_empty() { return }
+  if line_notice.lines.is_empty() { return }
 
   <div class="moved-lines alert warning" role="alert">
     <p class="moves">
-      for line in workspace.lines_moved key line.at {
+      for line in line_notice.lines key line.at {
         name = workspace.name_of(line.at)
         <span class="move">
           <bdi>{name}</bdi>
@@ -17,7 +18,7 @@ pub view MovedLinesNotice() {
       }
     </p>
     <strong>
-      if workspace.lines_moved.size == 1 {
+      if line_notice.lines.size == 1 {
         "Enter its counts last."
       } else {
         "Enter each line's counts last."

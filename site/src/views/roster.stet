@@ -1,4 +1,5 @@
 // The list of every step, with each team's workload. Picking one centers it.
+import ../marks
 import ../rules/plan { Kind, Step, Team }
 import ../rules/ripples
 import ../rules/workload { is_short }
@@ -46,7 +47,7 @@ pub view Roster(...nav) {
 view Pick(at: Size, children: view(), ...button) {
   <button
     class="plain pick"
-    aria-current={if at == workspace.center { "true" } else { "false" }}
+    aria-current={if at == marks.center { "true" } else { "false" }}
     on.click={lens.go_to(at)}
     ...
   >

@@ -1,10 +1,12 @@
 // The sliders and fields that share a step's calls among its routes.
 import icons { Icon }
+import ../marks
 import ../modal
 import ../rules/split { Share, Split }
 import ../rules/streams { Stream }
 import ../rules/study { Change }
 import ../rules/tuning
+import ../saving
 import ../typed_numbers { ToggleButton }
 import ../wording
 import ../workspace
@@ -21,29 +23,34 @@ pub view Shares(at: Size, exits: Split) {
   var dragged_revision = 0
 
   live flows = streams.outgoing(workspace.plan, workspace.forecast, at)
-  live pins = workspace.pins.at(at)
+  live pins = marks.pins.at(at)
 
   fn slide(exit: Size, share: Share) {
     // Any other change since the last move, such as an Undo, has ended the drag.
-    if @drag?.exit != exit or @dragged_revision != workspace.revision { @drag = none }
+    if @drag?.exit != exit or @dragged_revision != saving.revision { @drag = none }
     start = copy (@drag else Drag { exit, split: exits, pins: @pins })
     var tuned = start.split, pinned = copy start.pins
     tuning.set_and_pin(edit tuned, edit pinned, exit, share)
     if tuned != exits {
       change: Change = :set_exits(at, tuned)
-      is_made = if @drag is none { workspace.apply(change) } else { workspace.amend(change) }
+      is_made = if @drag is none {
+        workspace.make_change(change)
+      } else {
+        workspace.extend_last_change(change)
+      }
+
       if not is_made { return }
       @drag = start
-      @dragged_revision = workspace.revision
+      @dragged_revision = saving.revision
     }
 
-    workspace.set_pins(at, pinned)
+    marks.set_pins(at, pinned)
   }
 
   fn set_pin(exit: Size, is_on: Bool) {
     @drag = none
     others = @pins.filter(pinned => pinned != exit)
-    workspace.set_pins(at, if is_on { others + [exit] } else { others })
+    marks.set_pins(at, if is_on { others + [exit] } else { others })
   }
 
   <section class="shares">

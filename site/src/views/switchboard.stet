@@ -1,6 +1,7 @@
 // Every step and stream at once, drawn as the jacks and cords of a switchboard. No cord crosses a
 // name, however tangled the plan is.
 import graph
+import ../marks
 import ../rules/plan { Plan }
 import ../rules/streams { Stream }
 import ../wording
@@ -45,8 +46,8 @@ view Jack(at: Size) {
   <button
     class="plain jack"
     class.trapped={@calls is none}
-    aria-current={if at == workspace.center { "true" } else { "false" }}
-    on.click={workspace.center_on(at)}
+    aria-current={if at == marks.center { "true" } else { "false" }}
+    on.click={marks.center_on(at)}
   >
     <KindIcon kind={workspace.plan.steps[at].kind()}/>
     <strong class="clipped"><bdi>{workspace.name_of(at)}</bdi></strong>
@@ -74,7 +75,7 @@ view Cords(is_downward: Bool, order: [Size], flows: [Stream], ...svg) {
       <path
         class="cord passage-{stream.passage.name}"
         class.endless={stream.calls is none}
-        class.lit={order[from] == workspace.center or order[to] == workspace.center}
+        class.lit={order[from] == marks.center or order[to] == marks.center}
         d={cord_path(from, to, order.size)}
         stroke-width={thickness(stream.calls, @busiest).to_fixed(1)}
       />

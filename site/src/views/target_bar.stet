@@ -14,7 +14,7 @@ pub view TargetBar() {
           type="checkbox"
           role="switch"
           checked={@current.is_on}
-          on.change={workspace.apply(:set_target(Target { ..@current, is_on: checked }))}
+          on.change={workspace.make_change(:set_target(Target { ..@current, is_on: checked }))}
         />
         "Staff to a service target"
       </label>

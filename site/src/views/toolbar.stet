@@ -1,6 +1,7 @@
 // The bar along the top of the page.
 import icons { Icon }
 import widgets/menus
+import ../history
 import ../modal
 import ../plan_files
 import ../rules/plan { max_steps }
@@ -17,14 +18,14 @@ pub view Toolbar(...header) {
     <Tool
       label="Undo"
       icon={icons.undo_2}
-      disabled={not workspace.can_undo}
-      on.click={workspace.step_back()}
+      disabled={not history.can_undo}
+      on.click={history.step_back()}
     />
     <Tool
       label="Redo"
       icon={icons.redo_2}
-      disabled={not workspace.can_redo}
-      on.click={workspace.step_forward()}
+      disabled={not history.can_redo}
+      on.click={history.step_forward()}
     />
     <Tool label="How it works" icon={icons.info} on.click={modal.open(:help)}/>
     <button aria-label="Add a step" disabled={@is_full} on.click={modal.open(:new_step)}>

@@ -1,10 +1,11 @@
 // The route traced so far, with how many calls are still on it at each stop.
 import icons { Icon }
+import ../marks
 import ../wording
 import ../workspace
 
 pub view TrailBar() {
-  live trail = workspace.trail
+  live trail = marks.trail
   live links = @trail.links(workspace.plan) else panic("the trail is fitted to the plan")
   live counts = @trail.calls(workspace.plan, workspace.forecast)
 
@@ -25,7 +26,7 @@ pub view TrailBar() {
               <button
                 class="small"
                 aria-current={if i == @trail.focus { "step" } else { "false" }}
-                on.click={workspace.move_to_stop(i)}
+                on.click={marks.move_to_stop(i)}
               >
                 <span class="stop clipped"><bdi>{workspace.name_of(step)}</bdi></span>
                 if @counts is some(counts) { <b>{wording.count(counts[i])}</b> }
@@ -45,7 +46,7 @@ pub view TrailBar() {
         class="ghost icon small"
         aria-label="Clear the trail"
         data-tip="Clear the trail"
-        on.click={workspace.center_on(workspace.center)}
+        on.click={marks.center_on(marks.center)}
       >
         <Icon name={icons.x}/>
       </button>

@@ -44,7 +44,7 @@ pub view WhatIf() {
       <button
         class="small primary"
         data-tip="Compare later changes with these numbers"
-        on.click={workspace.keep()}
+        on.click={workspace.make_baseline()}
       >
         "Keep"
       </button>

@@ -1,6 +1,7 @@
 import json
 import test_tabs { BrowserTab, css, open_tab, wait }
 import ./views/browsing { centered, enter, figures }
+import ./rules/examples
 
 with test_tabs
 

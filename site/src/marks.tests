@@ -3,12 +3,12 @@
 import json
 import random
 import test_tabs { BrowserTab, css, in_row, wait }
-import ../rules/plan { Step }
-import ../rules/random_plans { pick }
-import ../rules/sketch { ending, plan_of }
-import ../rules/split { Route, Share, Split }
-import ../rules/study { Study }
-import ./browsing { center, centered, open_saved }
+import ./rules/plan { Step }
+import ./rules/random_plans { pick }
+import ./rules/sketch { ending, plan_of }
+import ./rules/split { Route, Share, Split }
+import ./rules/study { Study }
+import ./views/browsing { center, centered, open_saved }
 
 with test_tabs
 
@@ -39,31 +39,31 @@ test "pins stay on their routes through any removals, and Undo brings back the e
   set_time_limit(120s)
   var rng = random.new(u64(each(0..4)))
   tab = open_saved(alike_routes())
-  var pins = List<Text>(), earlier = List<List<Text>>()
+  var held = List<Text>(), earlier = List<List<Text>>()
   for _ in 0..12 {
     notes = tab.texts(css(".share small"))
     toggled = pick(edit rng, notes)
     tab.click(in_row(toggled, "Pin the share to Done"))
-    if pins.has(toggled) { pins.retain(note => note != toggled) } else { pins.push(toggled) }
+    if held.has(toggled) { held.retain(note => note != toggled) } else { held.push(toggled) }
 
     others = tab.texts(css("nav .name")).filter(name => name != "Done" and name != centered(tab))
     match pick(edit rng, Move.all) {
       :look => center(tab, pick(edit rng, others))
       :remove_route => if notes.size > 2 {
-        earlier.push(pins)
+        earlier.push(held)
         remove_noted(tab, pick(edit rng, notes[..notes.size - 1]))
       }
       :remove_step => if others.size > 1 {
-        earlier.push(pins)
+        earlier.push(held)
         for button in ["Rename or remove", "Remove step…", "Remove"] { tab.click(button) }
       }
       :undo => if earlier.pop() is some(before) {
-        pins = before
+        held = before
         tab.click("Undo")
       }
     }
 
-    expect pinned_notes(tab) == tab.texts(css(".share small")).filter(note => pins.has(note))
+    expect pinned_notes(tab) == tab.texts(css(".share small")).filter(note => held.has(note))
   }
 }
 
