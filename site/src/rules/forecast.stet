@@ -152,6 +152,35 @@ pub fn Forecast.total_people(self, plan: Plan) -> F64? {
   total
 }
 
+// The hours and people of one team or of them all, or why there's no such figure.
+pub type Estimate = staffed(hours: F64, people: F64) | too_large(hours: F64) | in_trap
+
+pub fn Estimate.hours(self) -> F64? {
+  match self {
+    :staffed(hours, _) | :too_large(hours) => hours
+    :in_trap => none
+  }
+}
+
+pub fn Estimate.people(self) -> F64? {
+  if self is :staffed(_, people) { people } else { none }
+}
+
+pub fn Forecast.estimate_at(self, team: Size) -> Estimate {
+  @estimate_of([team], @hours_at(team), @people_at(team))
+}
+
+pub fn Forecast.total_estimate(self, plan: Plan) -> Estimate {
+  @estimate_of(plan.positions_of(:team), @total_hours(plan), @total_people(plan))
+}
+
+fn Forecast.estimate_of(self, teams: [Size], hours: F64?, people: F64?) -> Estimate {
+  if teams.any(at => @traps.any(trap => trap.steps.has(at))) { return :in_trap }
+  worked = hours else panic("a team outside a trap has hours")
+  if teams.any(at => @outcomes[at].need is some(:too_large)) { return :too_large(worked) }
+  :staffed(worked, people else panic("a team that isn't too large has people"))
+}
+
 // The figures that the page asks for are withheld for every step of a loop with no way out.
 pub proof fn closed_loop_has_no_figures(plan: Plan, walk: List<Size>) {
   require is_closed_loop(plan, walk)

@@ -153,6 +153,24 @@ test "each team's seats and people for a target match the models, and so does th
   expect if total is some(people) { is_close(found, people) } else { found is none }
 }
 
+test "an estimate has the forecast's figures, and lacks one only for a trap or too large a team" (
+  seed: u64,
+) {
+  plan = random_plan(seed)
+  (forecast, model) = (Forecast.of(plan), Model(plan))
+  teams = plan.positions_of(:team)
+  for at in teams {
+    estimate = forecast.estimate_at(at)
+    expect estimate.hours() == forecast.hours_at(at) and estimate.people() == forecast.people_at(at)
+    expect (estimate is :in_trap) == model.trapped.has(at)
+  }
+
+  total = forecast.total_estimate(plan)
+  expect total.hours() == forecast.total_hours(plan)
+  expect total.people() == forecast.total_people(plan)
+  expect (total is :in_trap) == teams.any(at => model.trapped.has(at))
+}
+
 test "no target or team's goal changes the calls, callers, hours or traps" (seed: u64) {
   var rng = random.new(seed)
   plan = random_plans.draw_plan(edit rng)

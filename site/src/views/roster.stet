@@ -73,16 +73,19 @@ view TeamRow(at: Size, name: Str, team: Team) {
 
   <Pick at={at} class="team-row">
     <span class="name clipped"><bdi>{name}</bdi></span>
-    if workspace.forecast.outcomes[at].workload is some(workload) {
-      <b class="hours">{wording.hours(workload.hours)}</b>
-      if workspace.forecast.people_at(at) is some(people) {
+    match workspace.forecast.estimate_at(at) {
+      :staffed(hours, people) => {
+        <b class="hours">{wording.hours(hours)}</b>
         <Load people={people} staff={team.staff}/>
-      } else {
+      }
+      :too_large(hours) => {
+        <b class="hours">{wording.hours(hours)}</b>
         <small class="need short">"Too large to staff"</small>
       }
-    } else {
-      <span class="hours badge danger">"Trap"</span>
-      <small class="need">"No estimate"</small>
+      :in_trap => {
+        <span class="hours badge danger">"Trap"</span>
+        <small class="need">"No estimate"</small>
+      }
     }
     if @shift is some(shift) { <span class="moved"><ShiftBadge shift={shift}/></span> }
     if workspace.plan.target.is_on and team.goal is some(own) {

@@ -4,17 +4,18 @@ import csv
 import fields
 import icons { Icon }
 import extra/data_table
-import ../rules/forecast { Forecast }
-import ../rules/plan { Plan, Team }
+import ../rules/forecast { Estimate, Forecast }
+import ../rules/plan { Plan }
 import ../rules/rota { goal_of }
+import ../rules/target { Goal }
 import ../rules/workload { is_short }
 import ../typed_numbers { StepButton }
 import ../wording
 import ../workspace
 import ./target_bar { TargetBar }
 
-// A team that's in a trap has none of the optional figures, and one that's too large has no
-// `needs`.
+// The table sorts by the fields that its columns are named for. If one of those has no figure,
+// `estimate` says why.
 pub data TeamRow {
   at: Size,
   team: Text,
@@ -25,27 +26,78 @@ pub data TeamRow {
   average: F64?,
   needs: F64?,
   staff: F64,
+  goal: Goal,
+  has_own_goal: Bool,
+  estimate: Estimate,
+  baseline: Estimate,
 }
 
 pub TeamRow is fields.Fields
 
+// When a column is there. With the target off, what a team needs is the average.
+type Shown = always | with_target | with_target_and_what_if
+
+// The table's columns, and then those that only the CSV has.
+table Column     | heading: Str     | shown: Shown             | is_on_page: Bool {
+  team           | "Team"           | :always                  | true
+  callers        | "Callers"        | :always                  | true
+  repeats        | "Repeats"        | :always                  | true
+  answered       | "Answered"       | :always                  | true
+  hours          | "Hours"          | :always                  | true
+  average        | "Average"        | :with_target             | true
+  needs          | "Needs"          | :always                  | true
+  staff          | "Has"            | :always                  | true
+  target_percent | "Target percent" | :with_target             | false
+  target_seconds | "Target seconds" | :with_target             | false
+  baseline_hours | "Baseline hours" | :with_target_and_what_if | false
+  baseline_needs | "Baseline needs" | :with_target_and_what_if | false
+}
+
+// What's in a cell, which the page and the CSV each write in their own way.
+type Entry = name | count(F64) | tenths(F64) | needs(F64) | staff(F64) | setting(F64)
+
+// Returns none if the forecast has no such figure.
+fn TeamRow.entry(self, column: Column) -> Entry? {
+  match column {
+    :team => :name
+    :callers => :count(try @callers)
+    :repeats => :count(try @repeats)
+    :answered => :count(try @answered)
+    :hours => :tenths(try @hours)
+    :average => :tenths(try @average)
+    :needs => :needs(try @needs)
+    :staff => :staff(@staff)
+    :target_percent => :setting(@goal.percent)
+    :target_seconds => :setting(@goal.seconds)
+    :baseline_hours => :tenths(try @baseline.hours())
+    :baseline_needs => :needs(try @baseline.people())
+  }
+}
+
+fn TeamRow.why_missing(self, column: Column) -> Str {
+  estimate = if column is :baseline_hours | :baseline_needs { @baseline } else { @estimate }
+  match estimate {
+    :in_trap => "Trap"
+    :too_large(_) => "Too large to staff"
+    :staffed(_, _) => panic("a team that's staffed has every figure")
+  }
+}
+
 live target = workspace.plan.target
 
-// With the target off, what a team needs is the average.
-live columns = [
-  data_table.column("team", "Team"),
-  data_table.column("callers", "Callers"),
-  data_table.column("repeats", "Repeats"),
-  data_table.column("answered", "Answered"),
-  data_table.column("hours", "Hours"),
-  data_table.column("average", "Average"),
-  data_table.column("needs", "Needs"),
-  data_table.column("staff", "Has"),
-].filter(column => @target.is_on or column.field != "average")
+live columns = Column.all.filter(column => match column.shown {
+  :always => true
+  :with_target => @target.is_on
+  :with_target_and_what_if => @target.is_on and workspace.study.is_what_if()
+})
+
+live page_columns = @columns
+  .filter(column => column.is_on_page)
+  .map(column => data_table.column(column.name, column.heading))
 
 pub view Staffing() {
-  live rows = team_rows(workspace.plan, workspace.forecast)
-  live table = data_table.table(@rows, row => "{row.at}", @columns, default_sort: "-hours")
+  live rows = team_rows(workspace.plan, workspace.forecast, workspace.baseline_forecast)
+  live table = data_table.table(@rows, row => "{row.at}", @page_columns, default_sort: "-hours")
   live hours_per_person = wording.entered(workspace.plan.hours_per_person)
 
   <TargetBar/>
@@ -76,17 +128,17 @@ pub view Staffing() {
 
 view Total() {
   <p class="all-needs">
-    if workspace.forecast.total_people(workspace.plan) is some(people) {
-      "All teams need " <strong>"{wording.tenths(people)} people"</strong> "."
-    } else if workspace.forecast.total_hours(workspace.plan) is none {
-      "There's no total of people, since a team is in a trap."
-    } else {
-      "There's no total of people, since a team is too large to staff."
+    match workspace.forecast.total_estimate(workspace.plan) {
+      :staffed(_, people) => {
+        "All teams need " <strong>"{wording.tenths(people)} people"</strong> "."
+      }
+      :too_large(_) => "There's no total of people, since a team is too large to staff."
+      :in_trap => "There's no total of people, since a team is in a trap."
     }
   </p>
 }
 
-fn team_rows(plan: Plan, forecast: Forecast) -> List<TeamRow> {
+fn team_rows(plan: Plan, forecast: Forecast, baseline: Forecast) -> List<TeamRow> {
   var rows = List<TeamRow>()
   for at, step in plan.steps {
     :team(team) = step.role else continue
@@ -101,76 +153,51 @@ fn team_rows(plan: Plan, forecast: Forecast) -> List<TeamRow> {
       average: work?.people,
       needs: forecast.people_at(at),
       staff: team.staff,
+      goal: goal_of(team, plan.target),
+      has_own_goal: team.goal is not none,
+      estimate: forecast.estimate_at(at),
+      baseline: baseline.estimate_at(at),
     })
   }
 
   rows
 }
 
-fn TeamRow.why_missing(self) -> Str {
-  if @hours is none { "Trap" } else { "Too large to staff" }
-}
-
-fn TeamRow.written(self, figure: F64?) -> Text { figure?.to_fixed(2) else @why_missing() }
-
-fn team_at(at: Size) -> Team {
-  :team(team) = workspace.plan.steps[at].role else panic("each row is a team's")
-  team
-}
-
 view Cell(row: TeamRow, field: Text) {
-  match field {
-    "team" => {
+  column = Column.from_name(field) else panic("the table has only these columns")
+
+  match row.entry(column) {
+    some(:name) => {
       <StepButton class="link" at={row.at}><bdi>{row.team}</bdi></StepButton>
-      if @target.is_on and team_at(row.at).goal is some(own) {
-        <small class="own-goal muted">{wording.goal(own)}</small>
+      if @target.is_on and row.has_own_goal {
+        <small class="own-goal muted">{wording.goal(row.goal)}</small>
       }
     }
-    "callers" => <Figure text={row.callers.map(wording.count)}/>
-    "repeats" => <Figure text={row.repeats.map(wording.count)}/>
-    "answered" => <Figure text={row.answered.map(wording.count)}/>
-    "hours" => <Figure text={row.hours.map(wording.tenths)}/>
-    "average" => <Figure text={row.average.map(wording.tenths)}/>
-    "needs" => if row.needs is some(people) {
-      <strong class.danger={is_short(people, row.staff)}>{wording.tenths(people)}</strong>
-    } else {
-      <span class="badge danger">{row.why_missing()}</span>
-    }
-    else => "{wording.entered(row.staff)}"
+    some(:count(calls)) => "{wording.count(calls)}"
+    some(:tenths(figure)) => "{wording.tenths(figure)}"
+    some(:needs(people)) => <strong class.danger={is_short(people, row.staff)}>
+      {wording.tenths(people)}
+    </strong>
+    some(:staff(number) | :setting(number)) => "{wording.entered(number)}"
+    none if column == :needs => <span class="badge danger">{row.why_missing(column)}</span>
+    none => "–"
   }
 }
 
-view Figure(text: Text?) {
-  if text is some(shown) { {shown} } else { "–" }
+fn TeamRow.csv_cell(self, column: Column) -> Text {
+  entry = @entry(column) else return @why_missing(column)
+  match entry {
+    :name => @team
+    :count(figure) | :tenths(figure) | :needs(figure) | :staff(figure) => figure.to_fixed(2)
+    :setting(number) => number.without_exponent()
+  }
 }
 
 fn download(rows: [TeamRow]) {
   var writer = csv.Writer.for_people(',', [:words])
-  var headings: List<Text> = @columns.map(column => column.label)
-  if @target.is_on { headings += ["Target percent", "Target seconds"] }
-  has_baseline = @target.is_on and workspace.study.is_what_if()
-  if has_baseline { headings += ["Baseline hours", "Baseline needs"] }
-  baseline = team_rows(workspace.plan, workspace.baseline_forecast)
-
-  writer.write_row(headings)
+  writer.write_row(@columns.map(column => Text(column.heading)))
   for row in rows {
-    var figures: List<F64?> = [row.callers, row.repeats, row.answered, row.hours]
-    if @target.is_on { figures.push(row.average) }
-    figures += [row.needs, some(row.staff)]
-
-    writer.write_cell(row.team)
-    for figure in figures { writer.write_cell(row.written(figure)) }
-
-    if @target.is_on {
-      goal = goal_of(team_at(row.at), @target)
-      writer.write_cell(goal.percent.without_exponent())
-      writer.write_cell(goal.seconds.without_exponent())
-    }
-
-    if has_baseline {
-      was = baseline.first_where(other => other.at == row.at) else panic("both have every team")
-      for figure in [was.hours, was.needs] { writer.write_cell(was.written(figure)) }
-    }
+    for column in @columns { writer.write_cell(row.csv_cell(column)) }
 
     writer.end_row()
   }

@@ -18,13 +18,14 @@ pub view Summary(at: Size) {
     <header>
       <h2><bdi>{@step.name}</bdi></h2>
       <span class="badge">{@step.kind().label}</span>
-      if @step.role is :team(team)
-          and workspace.forecast.people_at(at) is some(people)
-          and is_short(people, team.staff) {
-        <span class="badge danger">"{wording.tenths(people - team.staff)} people short"</span>
-      }
-      if @outcome.need is some(:too_large) {
-        <span class="badge danger">"Too large to staff"</span>
+      if @step.role is :team(team) {
+        match workspace.forecast.estimate_at(at) {
+          :staffed(_, people) => if is_short(people, team.staff) {
+            <span class="badge danger">"{wording.tenths(people - team.staff)} people short"</span>
+          }
+          :too_large(_) => <span class="badge danger">"Too large to staff"</span>
+          :in_trap => {}
+        }
       }
     </header>
     if workspace.origins is some(found) { <Headline team={at} found={found}/> }

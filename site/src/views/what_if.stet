@@ -1,5 +1,6 @@
 // What has been changed since the baseline, and the hours and people that it moves.
 import icons { Icon }
+import ../rules/forecast { Estimate }
 import ../rules/plan { Role }
 import ../rules/ripples { Shift }
 import ../rules/study { Study }
@@ -10,28 +11,20 @@ import ../workspace
 pub view WhatIf() {
   live study = workspace.study
   live affected = ripples.find(@study, workspace.baseline_forecast, workspace.forecast)
-  live overall = ripples.shift_between(
-    workspace.baseline_forecast.total_hours(@study.baseline),
-    workspace.forecast.total_hours(@study.plan),
-  )
-  live total_people = workspace.forecast.total_people(@study.plan)
-  live overall_people =
-    ripples.shift_between(workspace.baseline_forecast.total_people(@study.baseline), @total_people)
+  live baseline_total = workspace.baseline_forecast.total_estimate(@study.baseline)
+  live total = workspace.forecast.total_estimate(@study.plan)
+  live overall = ripples.shift_between(@baseline_total.hours(), @total.hours())
+  live overall_people = ripples.shift_between(@baseline_total.people(), @total.people())
   live has_target = @study.plan.target.is_on
 
   <section aria-label="What if">
     <header>
       <h2><Icon name={icons.flask_conical} class="wide-only"/>"What if"</h2>
       if @overall is not none
-          or (@has_target and @total_people is not none and not @affected.is_empty()) {
+          or (@has_target and @total is :staffed(_, _) and not @affected.is_empty()) {
         <p class="overall">
           <span class="wide-only">"All teams "</span>
-          <Shifts
-            hours={@overall}
-            people={@overall_people}
-            is_staffed={@total_people is not none}
-            too_large="A team is too large to staff"
-          />
+          <Shifts whose={:all_teams} hours={@overall} people={@overall_people} now={@total}/>
         </p>
       }
       <button
@@ -65,9 +58,10 @@ pub view WhatIf() {
       for ripple in @affected {
         <StepButton class="plain" at={ripple.team}>
           <Shifts
+            whose={:one_team}
             hours={ripple.hours}
             people={ripple.people}
-            is_staffed={workspace.forecast.people_at(ripple.team) is not none}
+            now={workspace.forecast.estimate_at(ripple.team)}
           />
           <strong class="clipped"><bdi>{workspace.name_of(ripple.team)}</bdi></strong>
           <small class="muted">
@@ -88,27 +82,30 @@ pub view WhatIf() {
   </section>
 }
 
-// `is_staffed` is whether there's now a figure for the people.
-view Shifts(
-  hours: Shift?,
-  people: Shift?,
-  is_staffed: Bool,
-  too_large: Str = "Too large to staff",
-) {
+table Whose | too_large: Str {
+  one_team  | "Too large to staff"
+  all_teams | "A team is too large to staff"
+}
+
+// `now` is the estimate with the what-if's numbers.
+view Shifts(whose: Whose, hours: Shift?, people: Shift?, now: Estimate) {
   if hours is some(shift) {
     <ShiftBadge shift={shift}/>
   } else {
     <span class="shift badge">"±0 h"</span>
   }
 
-  // A trap takes away both estimates, which the first badge has said.
-  if not workspace.plan.target.is_on or hours is some(:lost) { return }
-  if not is_staffed {
-    <span class="shift badge danger">{too_large}</span>
-  } else if people is some(shift) {
-    if hours is not some(:back) { <ShiftBadge shift={shift} unit="people"/> }
-  } else {
-    <span class="shift badge">"±0 people"</span>
+  if not workspace.plan.target.is_on { return }
+
+  // Going into a trap or out of one affects both figures, which the first badge has said.
+  match now {
+    :in_trap => {}
+    :too_large(_) => <span class="shift badge danger">{whose.too_large}</span>
+    :staffed(_, _) => if people is some(shift) {
+      if hours is not some(:back) { <ShiftBadge shift={shift} unit="people"/> }
+    } else {
+      <span class="shift badge">"±0 people"</span>
+    }
   }
 }
 
