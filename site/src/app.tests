@@ -4,7 +4,7 @@ import ./rules/plan { Step, max_steps }
 import ./rules/sketch { ending, line, plan_of, team }
 import ./rules/study { Study }
 import ./rules/target { Period, Target }
-import ./views/browsing { enter, follow_in }
+import ./views/browsing { all_hours, enter, follow_in }
 
 with test_tabs
 
@@ -79,7 +79,7 @@ test "the largest plan is worked out, and takes no more steps" {
   tab.reload()
 
   // A fifth of the calls end at each team, so each caller is handled five times.
-  expect tab.texts(css("nav .total b")) == ["500.0 h"] and tab.is_disabled("Add a step")
+  expect all_hours(tab) == "500.0 h" and tab.is_disabled("Add a step")
 }
 
 test "the largest plan takes the largest count" {
@@ -89,7 +89,7 @@ test "the largest plan takes the largest count" {
   tab.click("Enter counts…")
   tab.type(css(".counts input"), "100,000,000")
   tab.click("Save")
-  expect tab.texts(css("nav .total b")) == ["50,000,000.0 h"]
+  expect all_hours(tab) == "50,000,000.0 h"
 }
 
 // Every call goes through every team, with a load of 5,000 in 16 periods and 4,881 in the other 8.

@@ -8,7 +8,7 @@ import ./rules/random_plans { pick }
 import ./rules/sketch { ending, plan_of }
 import ./rules/split { Route, Share, Split }
 import ./rules/study { Study }
-import ./views/browsing { center, centered, open_saved }
+import ./views/browsing { center, centered, open_saved, remove_route }
 
 with test_tabs
 

@@ -1,6 +1,6 @@
 import json
 import test_tabs { BrowserTab, css, open_tab, wait }
-import ./views/browsing { centered, enter, figures }
+import ./views/browsing { centered, enter, figures, overall, team_hours }
 import ./rules/examples
 
 with test_tabs
@@ -10,7 +10,7 @@ test "a what-if outlasts a reload, and the page opens on the team that's shortes
   browsing.center(tab, "Sales")
   enter(tab, "Minutes a call", "14")
   tab.reload()
-  expect centered(tab) == "Sales" and tab.texts(css(".overall .shift")) == ["+352.7 h"]
+  expect centered(tab) == "Sales" and overall(tab) == ["+352.7 h"]
 }
 
 test "two tabs build on each other's changes, and neither can undo the other's" {
@@ -29,7 +29,7 @@ test "a tab that slept through another's save doesn't replace it with its own ol
   tab.store(:local, "study", json.encode(Study(examples.runaround())), is_heard: false)
   enter(tab, "Minutes a call", "4")
   tab.reload()
-  expect tab.texts(css("nav .hours")) == ["140.0 h", "Trap", "Trap", "Trap"]
+  expect team_hours(tab) == ["140.0 h", "Trap", "Trap", "Trap"]
 }
 
 type Edit =

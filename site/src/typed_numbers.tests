@@ -1,7 +1,9 @@
 import random
 import test_tabs { BrowserTab, css, open_tab, role }
 import ./rules/random_plans { pick }
-import ./views/browsing { all_hours, center, centered, enter, figures, pinned, press, shares }
+import ./views/browsing {
+  all_hours, center, centered, changes, enter, figures, pinned, press, shares, team_hours,
+}
 
 with test_tabs
 
@@ -48,7 +50,7 @@ test "typing after Enter goes back to the number that was entered, and Redo type
   tab.press("ctrl+shift+z")
   expect tab.value("Minutes a call") == "95" and figures(tab)[2] == "392.1"
   tab.press("tab")
-  expect tab.texts(css(".changes li")) == ["Billing: 8 → 95 minutes"]
+  expect changes(tab) == ["Billing: 8 → 95 minutes"]
 }
 
 test "typing that has been rubbed out again doesn't keep Ctrl+Z from the plan" {
@@ -145,7 +147,7 @@ test "an entry that's left for another step goes to the step that it was typed i
   tab = open_tab("/")
   tab.type("Minutes a call", "4")
   center(tab, "Sales")
-  expect tab.texts(css("nav .hours"))[..3] == ["174.3 h", "629.2 h", "352.7 h"]
+  expect team_hours(tab)[..3] == ["174.3 h", "629.2 h", "352.7 h"]
 }
 
 test "one click on Keep or Put back ends the what-if, with the number that was just typed" {
@@ -161,7 +163,7 @@ test "one click on Keep or Put back ends the what-if, with the number that was j
   tab.type("Minutes a call", "9")
   tab.click(button)
   expect not tab.is_visible(button) and all_hours(tab) == total
-  expect tab.texts(css("nav .hours"))[..3] == [billing, "629.2 h", sales]
+  expect team_hours(tab)[..3] == [billing, "629.2 h", sales]
   expect tab.value("Minutes a call") == if button == "Keep" { "9" } else { "7" }
 }
 
@@ -177,7 +179,7 @@ test "one tap opens the counts, though the what-if then covers their button" {
   tab.finger_down("Enter counts…", box.width / 2.0, box.height / 2.0)
   tab.finger_up()
   tab.click("Cancel")
-  expect tab.texts(css(".changes li")) == ["Billing: 8 → 9 minutes"]
+  expect changes(tab) == ["Billing: 8 → 9 minutes"]
 }
 
 // The share that's typed lets the calls out of a trap. Saving it takes away the trap's alert, adds
@@ -255,7 +257,7 @@ test "a press on Undo while it's off only saves the number" {
     tab.pointer_up()
   }
 
-  expect tab.texts(css(".changes li")) == ["Billing: 8 → 9 minutes"]
+  expect changes(tab) == ["Billing: 8 → 9 minutes"]
 }
 
 test "a click on Redo saves the number that was just typed, which leaves nothing to redo" {
@@ -266,11 +268,11 @@ test "a click on Redo saves the number that was just typed, which leaves nothing
   tab.click("Undo")
   tab.type("Minutes a call", "10")
   tab.click("Redo")
-  expect tab.texts(css(".changes li")) == ["Billing: 8 → 10 minutes"]
-  expect tab.texts(css("nav .hours"))[0] == "435.7 h" and tab.is_disabled("Redo")
+  expect changes(tab) == ["Billing: 8 → 10 minutes"]
+  expect team_hours(tab)[0] == "435.7 h" and tab.is_disabled("Redo")
 
   tab.click("Undo")
-  expect tab.texts(css("nav .hours"))[0] == "348.6 h" and tab.is_disabled("Undo")
+  expect team_hours(tab)[0] == "348.6 h" and tab.is_disabled("Undo")
 }
 
 test "one click leaves a number that isn't valid, and saves nothing" {
@@ -279,7 +281,7 @@ test "one click leaves a number that isn't valid, and saves nothing" {
   tab.resize(1440, 900)
   tab.type("Minutes a call", "1441")
   center(tab, "Tech support")
-  expect centered(tab) == "Tech support" and tab.texts(css("nav .hours"))[0] == "348.6 h"
+  expect centered(tab) == "Tech support" and team_hours(tab)[0] == "348.6 h"
   expect not tab.is_visible("Put back") and tab.is_disabled("Undo")
 
   center(tab, "Billing")
@@ -296,7 +298,7 @@ test "a pin that shows as off is turned on, straight after its share is typed" {
 
   enter(tab, "Share to Resolved", "60.0")
   expect shares(tab) == "60.0 20 4.0 10.0 6.0"
-  expect tab.texts(css("nav .hours")).last() == "230.2 h"
+  expect team_hours(tab).last() == "230.2 h"
 }
 
 test "a pin that shows as on is turned off, straight after its share is typed" {

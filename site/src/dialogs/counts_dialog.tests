@@ -4,7 +4,7 @@ import ../rules/plan { Step }
 import ../rules/random_plans { draw_plan, pick }
 import ../rules/sketch { ending, exits, line, menu, plan_of }
 import ../rules/study { Study }
-import ../views/browsing { all_hours, center, figures, pinned, shares }
+import ../views/browsing { all_hours, center, figures, overall, pinned, shares }
 
 with test_tabs
 
@@ -28,8 +28,6 @@ fn in_fields(tab: BrowserTab) -> List<Text> {
 
 fn total(tab: BrowserTab) -> Text { tab.texts(css(".counts output")).join("") }
 
-fn overall(tab: BrowserTab) -> Text { tab.texts(css(".overall .shift")).join("") }
-
 fn shift_of(tab: BrowserTab, team: Str) -> Text? {
   at = try tab.texts(css(".ripples strong")).find_where(name => name == team)
   tab.texts(css(".ripples .shift"))[at]
@@ -46,7 +44,7 @@ test "a team's counts set its shares, overflows too, and one Undo takes them bac
   tab.click("Save")
   expect shares(tab) == "65.0 15.0 5.0 10.0 5.0"
   expect calls(tab) == "3,146 calls in all" and figures(tab)[2] == "356.6"
-  expect overall(tab) == "+75.6 h" and shift_of(tab, "Complaints") == "+67.6 h"
+  expect overall(tab) == ["+75.6 h"] and shift_of(tab, "Complaints") == "+67.6 h"
 
   tab.click("Undo")
   expect shares(tab) == "70.0 8.0 6.0 10.0 6.0" and not tab.is_visible("Put back")
@@ -62,7 +60,7 @@ test "a menu's shares outlast a reload, and its counts don't" {
   for _ in 0..2 {
     center(tab, "Fault menu")
     expect shares(tab) == "70.4 19.9 6.8 2.9"
-    expect overall(tab) == "+28.4 h" and shift_of(tab, "Tech support") == "+21.5 h"
+    expect overall(tab) == ["+28.4 h"] and shift_of(tab, "Tech support") == "+21.5 h"
     tab.click("Enter counts…")
     expect in_fields(tab) == ["", "", "", ""] and total(tab) == "0"
     tab.reload()
@@ -76,7 +74,7 @@ test "counts move pinned shares and release that step's pins, until they're undo
   center(tab, "Billing")
   for name in ["Resolved", "Main number"] { tab.click("Pin the share to {name}") }
   save_counts(tab, "Billing", ["2100", "240", "180", "330", "150"])
-  expect shares(tab) == "70.0 8.0 6.0 11.0 5.0" and pinned(tab) == [] and overall(tab) == "+4.6 h"
+  expect shares(tab) == "70.0 8.0 6.0 11.0 5.0" and pinned(tab) == [] and overall(tab) == ["+4.6 h"]
   center(tab, "Sales")
   expect pinned(tab) == ["Billing"]
 
@@ -104,7 +102,7 @@ test "a line's count is its calls, and can be put back" {
   tab = open_tab("/")
   save_counts(tab, "Sales number", ["1800"])
   expect calls(tab) == "1,800 calls in all"
-  expect overall(tab) == "+41.3 h" and shift_of(tab, "Sales") == "+30.9 h"
+  expect overall(tab) == ["+41.3 h"] and shift_of(tab, "Sales") == "+30.9 h"
   tab.click("Put back")
   expect calls(tab) == "1,500 calls in all"
 }
@@ -336,7 +334,7 @@ test "Redo doesn't bring the notice back, and a reload keeps the shares without 
   expect notice(tab).starts_with("Main number's calls")
   for button in ["Undo", "Redo"] { tab.click(button) }
 
-  expect listed_calls(tab)[0] == "12,315" and overall(tab) == "+41.3 h" and notice(tab) == ""
+  expect listed_calls(tab)[0] == "12,315" and overall(tab) == ["+41.3 h"] and notice(tab) == ""
 
   center(tab, "Billing")
   browsing.enter(tab, "Share to Complaints", "20")

@@ -1,6 +1,7 @@
 import test_tabs { css, open_tab, role }
 import ../views/browsing {
-  center, centered, downloaded_plan, drop_plan, enter, figures, open_example, pick_from_plan_menu,
+  center, centered, downloaded_plan, drop_plan, enter, figures, open_example, overall,
+  pick_from_plan_menu, team_hours,
 }
 
 with test_tabs
@@ -26,10 +27,10 @@ test "the runaround is a trap until Records lets some callers go" {
   tab = open_tab("/")
   open_example(tab, "The City Hall runaround")
   expect tab.is_visible("Callers caught each week: 540.")
-  expect tab.texts(css("nav .hours")) == ["140.0 h", "Trap", "Trap", "Trap"]
+  expect team_hours(tab) == ["140.0 h", "Trap", "Trap", "Trap"]
   center(tab, "Records")
   enter(tab, "Share to Resolved", "50")
-  expect tab.texts(css("nav .hours")) == ["140.0 h", "94.0 h", "162.0 h", "54.0 h"]
+  expect team_hours(tab) == ["140.0 h", "94.0 h", "162.0 h", "54.0 h"]
 }
 
 test "a downloaded plan opens as it was, with its what-if" {
@@ -38,7 +39,7 @@ test "a downloaded plan opens as it was, with its what-if" {
   text = downloaded_plan(tab)
   open_example(tab, "Start from scratch")
   drop_plan(tab, text)
-  expect tab.texts(css(".overall .shift")) == ["−174.3 h"]
+  expect overall(tab) == ["−174.3 h"]
   tab.click("Undo")
   expect tab.has_text(css("nav"), "There are no teams yet.")
 }

@@ -1,5 +1,5 @@
 import test_tabs { BrowserTab, css, open_tab }
-import ../views/browsing { center, enter, figures, follow_in, shares_to }
+import ../views/browsing { all_hours, center, enter, figures, follow_in, overall, routes, shares }
 
 with test_tabs
 
@@ -28,7 +28,9 @@ test "removing a route hands on its share and ends a trail that took it, but the
   follow_in(tab, "Engineers")
   tab.click("Edit the route to Billing")
   tab.click("Remove route")
-  expect shares_to(tab, ["Resolved"]) == ["100.0"] and tab.count(css(".trail .stop")) == 0
+  expect routes(tab) == ["Resolved"]
+    and shares(tab) == "100.0"
+    and tab.count(css(".trail .stop")) == 0
   tab.click("Edit the route to Resolved")
   expect not tab.is_visible("Remove route")
 }
@@ -58,7 +60,7 @@ test "a removed route's share goes to the routes that aren't pinned" {
   tab.type("Slide the share to Tech support", "84")
   tab.click("Keep")
   browsing.remove_route(tab, "Self-served")
-  expect shares_to(tab, ["Tech support", "Main menu", "Hung up"]) == ["84.0", "11.2", "4.8"]
+  expect routes(tab) == ["Tech support", "Main menu", "Hung up"] and shares(tab) == "84.0 11.2 4.8"
 }
 
 test "if the other routes are all pinned, the oldest pin gives way to a removed route's share" {
@@ -69,7 +71,7 @@ test "if the other routes are all pinned, the oldest pin gives way to a removed 
   }
 
   browsing.remove_route(tab, "Self-served")
-  expect shares_to(tab, ["Tech support", "Main menu", "Hung up"]) == ["68.0", "29.0", "3.0"]
+  expect routes(tab) == ["Tech support", "Main menu", "Hung up"] and shares(tab) == "68.0 29.0 3.0"
   expect browsing.pinned(tab) == ["Tech support", "Hung up"] and not tab.is_visible("Put back")
 }
 
@@ -86,18 +88,18 @@ test "a route that only the what-if has closed can't be removed until that's kep
   center(tab, "Fault menu")
   enter(tab, "Share to Self-served", "0")
   expect_removal_is_refused(tab, "Self-served")
-  expect tab.texts(css(".overall .shift")) == ["+266.3 h"]
+  expect overall(tab) == ["+266.3 h"]
 
   if each("Put back", "Keep") == "Put back" {
     tab.click("Put back")
-    expect shares_to(tab, ["Tech support", "Self-served", "Main menu", "Hung up"])
-      == ["68.0", "22.0", "7.0", "3.0"]
-    expect tab.texts(css("nav .total b")) == ["1,984.6 h"]
+    expect routes(tab) == ["Tech support", "Self-served", "Main menu", "Hung up"]
+      and shares(tab) == "68.0 22.0 7.0 3.0"
+    expect all_hours(tab) == "1,984.6 h"
   } else {
     tab.click("Keep")
     browsing.remove_route(tab, "Self-served")
-    expect shares_to(tab, ["Tech support", "Main menu", "Hung up"]) == ["87.2", "9.0", "3.8"]
-    expect tab.texts(css("nav .total b")) == ["2,251.0 h"] and not tab.is_visible("Put back")
+    expect routes(tab) == ["Tech support", "Main menu", "Hung up"] and shares(tab) == "87.2 9.0 3.8"
+    expect all_hours(tab) == "2,251.0 h" and not tab.is_visible("Put back")
   }
 }
 
@@ -116,8 +118,8 @@ test "during a what-if at another step, only a route at 0% in both plans can be 
   expect_removal_is_refused(tab, "Sales")
   tab.click("Undo")
   browsing.remove_route(tab, "Sales")
-  expect tab.texts(css(".share strong")) == ["Resolved", "Billing"]
-  expect tab.texts(css(".overall .shift")) == ["+352.7 h"]
+  expect routes(tab) == ["Resolved", "Billing"]
+  expect overall(tab) == ["+352.7 h"]
 }
 
 test "a route's note is trimmed, a blank one gives way to its kind, and neither is a what-if" {

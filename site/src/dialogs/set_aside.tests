@@ -1,7 +1,9 @@
 // What becomes of the plan that another one replaces.
 import random
 import test_tabs { BrowserTab, css, open_blank_tab, open_tab, wait }
-import ../views/browsing { downloaded_plan, enter, figures, open_example, pick_from_plan_menu }
+import ../views/browsing {
+  bring_back, downloaded_plan, enter, figures, open_example, overall, pick_from_plan_menu,
+}
 
 with test_tabs
 
@@ -13,11 +15,6 @@ fn offered(tab: BrowserTab) -> Text? {
   titles.first()
 }
 
-fn bring_back(tab: BrowserTab) {
-  pick_from_plan_menu(tab, "New or open…")
-  tab.click(css(".set-aside"))
-}
-
 test "an edited plan outlasts a look at an example, a new plan and a reload" {
   tab = open_tab("/")
   enter(tab, "Minutes a call", "4")
@@ -27,7 +24,7 @@ test "an edited plan outlasts a look at an example, a new plan and a reload" {
 
   bring_back(tab)
   browsing.center(tab, "Billing")
-  expect figures(tab)[2] == "174.3" and tab.texts(css(".overall .shift")) == ["−174.3 h"]
+  expect figures(tab)[2] == "174.3" and overall(tab) == ["−174.3 h"]
   tab.click("Put back")
   expect tab.value("Minutes a call") == "8" and figures(tab)[2] == "348.6"
 }

@@ -1,5 +1,5 @@
 import test_tabs { css, open_tab }
-import ../views/browsing { center, centered, enter, figures, shares_to }
+import ../views/browsing { center, centered, enter, figures, routes, shares }
 
 with test_tabs
 
@@ -56,7 +56,7 @@ test "a removed step's calls go where the person says, and Undo brings it back" 
   tab.click("Remove")
   expect centered(tab) == "Self-served"
   center(tab, "Engineers")
-  expect shares_to(tab, ["Resolved", "Self-served"]) == ["88.0", "12.0"]
+  expect routes(tab) == ["Resolved", "Self-served"] and shares(tab) == "88.0 12.0"
   tab.click("Undo")
   expect centered(tab) == "Billing" and figures(tab)[2] == "348.6"
 }

@@ -2,8 +2,8 @@ import test_tabs { BrowserTab, css, role }
 import ../rules/examples
 import ../rules/study { Study }
 import ../views/browsing {
-  all_needs, center, downloaded_plan, drop_plan, enter, needs, open_example, open_with_target,
-  periods, pick_from_plan_menu, switch_target,
+  all_needs, bring_back, center, downloaded_plan, drop_plan, enter, needs, open_example,
+  open_with_target, periods, switch_target,
 }
 
 with test_tabs
@@ -38,8 +38,7 @@ test "periods give each team its seats, and stay with the plan wherever it goes"
     "set aside" => {
       open_example(tab, "The swamped billing team")
       expect needs(tab).starts_with("11.6 ")
-      pick_from_plan_menu(tab, "New or open…")
-      tab.click(css(".set-aside"))
+      bring_back(tab)
     }
     "turned off and on" => for _ in 0..2 { switch_target(tab) }
     else => {}

@@ -32,16 +32,24 @@ pub fn press(tab: BrowserTab, target: Str, is_touch: Bool) {
   if is_touch { tab.tap(target) } else { tab.click(target) }
 }
 
-pub fn shares_to(tab: BrowserTab, names: [Str]) -> List<Text> {
-  names.map(name => tab.value("Share to {name}"))
+// Where each of the centered step's routes leads.
+pub fn routes(tab: BrowserTab) -> List<Text> { tab.texts(css(".share strong")) }
+
+// The text in each of their share fields.
+pub fn shares(tab: BrowserTab) -> Text {
+  routes(tab).map(name => tab.value("Share to {name}")).join(" ")
 }
 
-// The text in each of the centered step's share fields.
-pub fn shares(tab: BrowserTab) -> Text {
-  List.filled_by(tab.count(css(".share")), exit => tab.value(css("#share-{exit}"))).join(" ")
-}
+// Each team's hours in the list, or "Trap".
+pub fn team_hours(tab: BrowserTab) -> List<Text> { tab.texts(css("nav .hours")) }
 
 pub fn all_hours(tab: BrowserTab) -> Text { tab.texts(css("nav .total b")).join("") }
+
+// What the what-if says that all teams gain or lose: hours, and then people if the target is on.
+pub fn overall(tab: BrowserTab) -> List<Text> { tab.texts(css(".overall .shift")) }
+
+// The what-if's line for each step whose numbers have changed.
+pub fn changes(tab: BrowserTab) -> List<Text> { tab.texts(css(".changes li")) }
 
 pub fn pinned(tab: BrowserTab) -> List<Text> {
   tab.texts(css(".share:has(.pin[aria-pressed=true]) strong"))
@@ -60,6 +68,12 @@ pub fn pick_from_plan_menu(tab: BrowserTab, item: Str) {
 pub fn open_example(tab: BrowserTab, name: Str) {
   pick_from_plan_menu(tab, "New or open…")
   tab.click(css("dialog strong", text: name))
+}
+
+// Opens the plan that was set aside.
+pub fn bring_back(tab: BrowserTab) {
+  pick_from_plan_menu(tab, "New or open…")
+  tab.click(css(".set-aside"))
 }
 
 pub fn downloaded_plan(tab: BrowserTab) -> Text {

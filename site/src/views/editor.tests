@@ -1,6 +1,8 @@
 // A team's own service target.
 import test_tabs { BrowserTab, css, role }
-import ./browsing { center, csv_lines, enter, needs, open_with_target, periods, switch_target }
+import ./browsing {
+  center, changes, csv_lines, enter, needs, open_with_target, overall, periods, switch_target,
+}
 
 with test_tabs
 
@@ -19,9 +21,9 @@ fn with_patient_complaints() -> BrowserTab {
 test "a team's own target is a what-if that moves its people alone" {
   tab = with_patient_complaints()
   expect periods(tab)[0].starts_with("Open hours 7.6 4 84.7% ") and needs(tab).ends_with(" 5.7 5.7")
-  expect tab.texts(css(".changes li")) == ["Complaints: the plan's target → 70% within 300 s"]
+  expect changes(tab) == ["Complaints: the plan's target → 70% within 300 s"]
   expect tab.texts(css(".ripples button")) == ["±0 h −1.4 people Complaints changed here"]
-  expect tab.texts(css(".overall .shift")) == ["±0 h", "−1.4 people"]
+  expect overall(tab) == ["±0 h", "−1.4 people"]
 
   tab.click("Put back")
   expect needs(tab).ends_with(" 5.7 7.1") and not tab.is_checked(own_target)
@@ -50,7 +52,7 @@ test "a team keeps its own target when the plan's is changed, or turned off and 
   expect needs(tab).ends_with(" 5.7") and tab.value("Its seconds") == "300"
 
   tab.click(own_target)
-  expect tab.texts(css(".changes li")) == ["Complaints: 70% within 300 s → the plan's target"]
+  expect changes(tab) == ["Complaints: 70% within 300 s → the plan's target"]
 }
 
 test "a team's own target is held to the same limits as the plan's" {

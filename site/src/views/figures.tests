@@ -5,7 +5,7 @@ import ../rules/forecast { Forecast }
 import ../rules/plan { Plan }
 import ../rules/random_plans { random_plan }
 import ../rules/study { Study }
-import ./browsing { open_saved }
+import ./browsing { all_hours, open_saved, team_hours }
 
 with test_tabs
 
@@ -46,7 +46,7 @@ test "the roster and the staffing table have each team's figures, or none in a t
   expect tab.texts(css(".trap button")).sorted() == model.trapped.map(at => "Step {at}")
 
   tab.click(role(:tab, "Staffing"))
-  (roster, cells) = (tab.texts(css("nav .hours")), tab.texts(css("td")))
+  (roster, cells) = (team_hours(tab), tab.texts(css("td")))
   (needs, forecast) = (tab.texts(css("nav .need")), Forecast.of(plan))
   var total: F64? = 0.0
   for i, at in plan.positions_of(:team) {
@@ -68,7 +68,7 @@ test "the roster and the staffing table have each team's figures, or none in a t
   }
 
   if roster.is_empty() { return }
-  all_teams = tab.texts(css("nav .total b"))[0]
+  all_teams = all_hours(tab)
   expect if total is some(hours) {
     shows(all_teams, hours, 0.1)
   } else {

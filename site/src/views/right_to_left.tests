@@ -4,7 +4,7 @@ import test_tabs { BrowserTab, css, open_tab, role }
 import ../rules/examples
 import ../rules/plan { Plan }
 import ../rules/study { Study }
-import ./browsing { center, enter }
+import ./browsing { center, changes, enter }
 
 with test_tabs
 
@@ -18,8 +18,7 @@ test "a change is drawn after a Hebrew or Arabic name, which downloads as it was
   enter(tab, "Minutes a call", "12")
   center(tab, "Sales")
   enter(tab, "Share to {name}", "30")
-  expect tab.texts(css(".changes li"))
-    == ["{name}: 8 → 12 minutes", "Sales: Resolved 78% → 58%, {name} 10% → 30%"]
+  expect changes(tab) == ["{name}: 8 → 12 minutes", "Sales: Resolved 78% → 58%, {name} 10% → 30%"]
 
   // If the numbers had joined the name's direction, they'd be on its left.
   rows = tab.bounding_boxes(css(".changes li"))

@@ -1,5 +1,7 @@
 import test_tabs { BrowserTab, css, open_tab }
-import ./browsing { center, centered, enter, figures, follow_in, pinned, remove_route, shares_to }
+import ./browsing {
+  center, centered, enter, figures, follow_in, pinned, remove_route, routes, shares,
+}
 
 with test_tabs
 
@@ -11,43 +13,39 @@ fn at_fault_menu() -> BrowserTab {
   tab
 }
 
-fn fault_shares(tab: BrowserTab) -> Text {
-  shares_to(tab, ["Tech support", "Self-served", "Main menu", "Hung up"]).join(" ")
-}
-
 test "the other shares make up the difference, apart from those already set" {
   tab = at_fault_menu()
   enter(tab, "Share to Tech support", "84")
-  expect fault_shares(tab) == "84 11.0 3.5 1.5" and tab.is_visible("Total 100%")
+  expect shares(tab) == "84 11.0 3.5 1.5" and tab.is_visible("Total 100%")
   enter(tab, "Share to Self-served", "6")
-  expect fault_shares(tab) == "84 6 7.0 3.0"
+  expect shares(tab) == "84 6 7.0 3.0"
 }
 
 test "a share can be pinned by hand, until there's no room for it" {
   tab = at_fault_menu()
   tab.click("Pin the share to Self-served")
   tab.type(slider, "58")
-  expect fault_shares(tab) == "58.0 22.0 14.0 6.0"
+  expect shares(tab) == "58.0 22.0 14.0 6.0"
   tab.type(slider, "84")
-  expect fault_shares(tab) == "84.0 11.0 3.5 1.5"
+  expect shares(tab) == "84.0 11.0 3.5 1.5"
   expect tab.attribute("Pin the share to Self-served", "aria-pressed") == "false"
 }
 
 test "a drag to the end and back keeps the proportions, and is one step to undo" {
   tab = at_fault_menu()
   for percent in ["90", "100", "84"] { tab.type(slider, percent) }
-  expect fault_shares(tab) == "84.0 11.0 3.5 1.5"
+  expect shares(tab) == "84.0 11.0 3.5 1.5"
   center(tab, "Sales")
   tab.click("Undo")
   expect centered(tab) == "Fault menu" and tab.is_disabled("Undo")
-  expect fault_shares(tab) == "68.0 22.0 7.0 3.0"
+  expect shares(tab) == "68.0 22.0 7.0 3.0"
 }
 
 test "a share that isn't a percentage changes nothing" {
   tab = at_fault_menu()
   enter(tab, "Share to Tech support", each("101", "-1", "lots", "", "12.34"))
   tab.focus("Share to Hung up")
-  expect fault_shares(tab) == "68.0 22.0 7.0 3.0" and tab.is_disabled("Undo")
+  expect shares(tab) == "68.0 22.0 7.0 3.0" and tab.is_disabled("Undo")
 }
 
 test "the trail follows a change to one of its shares" {
@@ -71,7 +69,7 @@ test "each share that's typed is its own step to undo" {
   tab = at_fault_menu()
   for percent in ["84", "50"] { enter(tab, "Share to Tech support", percent) }
   tab.click("Undo")
-  expect fault_shares(tab) == "84.0 11.0 3.5 1.5"
+  expect shares(tab) == "84.0 11.0 3.5 1.5"
 }
 
 test "a pin doesn't pass to another route when a removal is undone" {
@@ -99,48 +97,44 @@ test "a share stays pinned through a look at another step" {
   enter(tab, "Share to Tech support", "84")
   for name in ["Billing", "Fault menu"] { center(tab, name) }
   enter(tab, "Share to Self-served", "6")
-  expect fault_shares(tab) == "84.0 6 7.0 3.0"
+  expect shares(tab) == "84.0 6 7.0 3.0"
 }
-
-const billing_routes = ["Resolved", "Complaints", "Tech support", "Main number", "Hung up"]
 
 test "a share that's entered as it was stays there when the next one is set" {
   tab = open_tab("/")
   enter(tab, "Share to Resolved", "70.0")
   expect pinned(tab) == ["Resolved"] and not tab.is_visible("Put back")
   enter(tab, "Share to Complaints", "20")
-  expect shares_to(tab, billing_routes).map(text => text.to_float())
+  expect shares(tab).words().list().map(text => text.to_float())
     == [some(70.0), some(20.0), some(0.0), some(6.3), some(3.7)]
 }
 
-fn billing_shares(tab: BrowserTab) -> Text { shares_to(tab, billing_routes).join(" ") }
-
 test "overflows hold still while the other shares can make up the difference" {
-  (route, typed, shares) = each(
+  (route, typed, expected) = each(
     ("Complaints", "20.0", "58.9 20.0 5.1 10.0 6.0"),
     ("Main number", "0.0", "78.3 9.0 6.7 0.0 6.0"),
   )
   tab = open_tab("/")
   enter(tab, "Share to {route}", typed)
-  expect billing_shares(tab) == shares
+  expect shares(tab) == expected
 }
 
 test "overflows give up what the other shares can't, before a pin does" {
   tab = open_tab("/")
   tab.click("Pin the share to Resolved")
   enter(tab, "Share to Complaints", "22.0")
-  expect billing_shares(tab) == "70.0 22.0 0.0 5.0 3.0"
+  expect shares(tab) == "70.0 22.0 0.0 5.0 3.0"
 }
 
 test "overflows get none of a removed route's share" {
   tab = open_tab("/")
   remove_route(tab, "Complaints")
-  expect shares_to(tab, ["Resolved", "Tech support", "Main number", "Hung up"])
-    == ["77.4", "6.6", "10.0", "6.0"]
+  expect routes(tab) == ["Resolved", "Tech support", "Main number", "Hung up"]
+    and shares(tab) == "77.4 6.6 10.0 6.0"
 }
 
 test "Enter pins a valid share however it was typed, and moves the others only if it's new" {
-  (typed, shares) = each(
+  (typed, others) = each(
     (none, "22.0 7.0 3.0"),
     (some("68.0"), "22.0 7.0 3.0"),
     (some("68"), "22.0 7.0 3.0"),
@@ -153,7 +147,7 @@ test "Enter pins a valid share however it was typed, and moves the others only i
   for _ in 0..2 {
     tab.press_in("Share to Tech support", "enter")
     expect pinned(tab) == ["Tech support"]
-    expect fault_shares(tab).cut(' ').1 == shares and tab.is_enabled("Undo") == (typed == "84")
+    expect shares(tab).cut(' ').1 == others and tab.is_enabled("Undo") == (typed == "84")
   }
 }
 

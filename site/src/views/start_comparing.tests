@@ -1,7 +1,7 @@
 import random
 import test_tabs { BrowserTab, css, open_tab }
 import ../rules/random_plans { pick }
-import ./browsing { center, downloaded_plan, drop_plan, enter, open_example }
+import ./browsing { center, downloaded_plan, drop_plan, enter, open_example, overall, team_hours }
 
 with test_tabs
 
@@ -16,8 +16,6 @@ fn with_help_desk() -> BrowserTab {
   enter(tab, "Minutes a call", "9")
   tab
 }
-
-fn hours(tab: BrowserTab) -> Text { tab.texts(css("nav .hours")).join(" ") }
 
 fn shows_a_comparison(tab: BrowserTab) -> Bool {
   tab.is_visible("What if") or tab.is_visible("Put back") or tab.count(css(".shift")) > 0
@@ -36,13 +34,13 @@ test "a new plan's first numbers aren't a what-if, and are what Put back returns
     else => {}
   }
 
-  expect hours(tab) == "120.0 h" and not shows_a_comparison(tab)
+  expect team_hours(tab) == ["120.0 h"] and not shows_a_comparison(tab)
   tab.click("Start comparing")
   enter(tab, "Minutes a call", "12")
-  expect hours(tab) == "160.0 h" and tab.texts(css(".overall .shift")) == ["+40.0 h"]
+  expect team_hours(tab) == ["160.0 h"] and overall(tab) == ["+40.0 h"]
 
   tab.click("Put back")
-  expect hours(tab) == "120.0 h" and tab.value("Minutes a call") == "9"
+  expect team_hours(tab) == ["120.0 h"] and tab.value("Minutes a call") == "9"
   center(tab, "Main menu")
   expect tab.value("Share to Help desk") == "80.0"
 }
@@ -134,6 +132,6 @@ test "a plan or a file that was saved earlier has its figures, and compares stra
     tab.reload()
   }
 
-  expect hours(tab) == "120.0 h" and tab.texts(css(".overall .shift")) == ["+40.0 h"]
+  expect team_hours(tab) == ["120.0 h"] and overall(tab) == ["+40.0 h"]
   expect not tab.is_visible("Start comparing")
 }

@@ -27,7 +27,7 @@ test "a menu has callers and repeat visits, but no work" {
 test "a single call is written in the singular" {
   tab = open_tab("/")
   center(tab, "Sales number")
-  browsing.enter(tab, "New callers a week", "1")
+  enter(tab, "New callers a week", "1")
   expect tab.texts(css(".summary .note"))[1] == "1 call in all"
 }
 

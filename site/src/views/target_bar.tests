@@ -4,7 +4,7 @@ import ../rules/sketch { ending, line, plan_of, team }
 import ../rules/study { Study }
 import ./browsing {
   all_needs, center, csv_lines, enter, figures, needs, open_example, open_saved, open_with_target,
-  switch_target,
+  switch_target, team_hours,
 }
 
 with test_tabs
@@ -56,7 +56,7 @@ test "one team is staffed for any number of callers, until it's too large" {
   }
 
   enter(tab, "New callers a week", "6000000")
-  expect needs(tab) == "Too large to staff" and tab.texts(css("nav .hours")) == ["300,000.0 h"]
+  expect needs(tab) == "Too large to staff" and team_hours(tab) == ["300,000.0 h"]
   expect all_needs(tab) == "There's no total of people, since a team is too large to staff."
   expect tab.texts(css("td"))[4..7] == ["300,000.0", "10,000.0", "Too large to staff"]
   expect csv_lines(tab)[1].contains(",300000.00,10000.00,Too large to staff,1.00,")

@@ -1,5 +1,5 @@
 import test_tabs { css, open_tab }
-import ./browsing { center, centered, enter, figures, follow_out }
+import ./browsing { all_hours, center, centered, enter, figures, follow_out, overall, team_hours }
 
 with test_tabs
 
@@ -11,9 +11,9 @@ test "closing a loop's last way out reports a trap, and the smallest opening end
   enter(tab, "Share to Billing", "100")
 
   expect tab.texts(css(".trap button")) == ["Billing", "Complaints"]
-  expect tab.texts(css("nav .hours")).count(hours => hours == "Trap") == 2
-  expect tab.texts(css("nav .total b")) == ["No estimate"] and figures(tab).is_empty()
-  expect tab.texts(css(".overall .shift")) == ["Estimate lost"]
+  expect team_hours(tab).count(hours => hours == "Trap") == 2
+  expect all_hours(tab) == "No estimate" and figures(tab).is_empty()
+  expect overall(tab) == ["Estimate lost"]
   expect tab.texts(css(".side-outgoing b")) == ["0", "Trap", "0"]
   follow_out(tab, "Billing")
   expect tab.is_visible("This route starts in a trap, so its calls can't be counted.")

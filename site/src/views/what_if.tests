@@ -2,7 +2,8 @@ import json
 import test_tabs { BrowserTab, css, open_tab }
 import ../rules/examples
 import ./browsing {
-  all_needs, center, csv_lines, enter, open_example, open_with_target, switch_target,
+  all_hours, all_needs, center, changes, csv_lines, enter, open_example, open_with_target, overall,
+  switch_target,
 }
 
 with test_tabs
@@ -23,7 +24,7 @@ test "one share shows the hours that land on teams several steps away" {
   expect tab.texts(css(".ripples .shift"))
     == ["+134.6 h", "+22.3 h", "−2.4 h", "+13.3 h", "−2.3 h", "−2.6 h", "+4.4 h"]
   expect tab.texts(css(".ripples small")).map(text => text.first_bytes(1)).join("") == "1222333"
-  expect tab.texts(css(".overall .shift")) == ["+167.2 h"]
+  expect overall(tab) == ["+167.2 h"]
   expect tab.texts(css("nav .shift"))[..2] == ["+22.3 h", "+134.6 h"]
 }
 
@@ -33,7 +34,7 @@ test "the changes are listed with what they were before" {
   enter(tab, "Minutes a call", "7.5")
   center(tab, "Main number")
   enter(tab, "New callers a week", "15000")
-  expect tab.texts(css(".changes li")) == [
+  expect changes(tab) == [
     "Main number: 12,000 → 15,000 callers",
     "Fault menu: Tech support 68% → 84%, Self-served 22% → 11%, Main menu 7% → 3.5%, Hung up 3% → 1.5%",
     "Sales: 7 → 7.5 minutes",
@@ -43,17 +44,17 @@ test "the changes are listed with what they were before" {
 test "putting back restores the numbers, and can be undone" {
   tab = with_more_faults()
   tab.click("Put back")
-  expect tab.texts(css("nav .total b")) == ["1,984.6 h"] and tab.count(css(".shift")) == 0
+  expect all_hours(tab) == "1,984.6 h" and tab.count(css(".shift")) == 0
   tab.click("Undo")
-  expect tab.texts(css(".overall .shift")) == ["+167.2 h"]
+  expect overall(tab) == ["+167.2 h"]
 }
 
 test "after keeping a change, the next one is compared with it" {
   tab = with_more_faults()
   tab.click("Keep")
-  expect tab.texts(css("nav .total b")) == ["2,151.8 h"] and tab.count(css(".shift")) == 0
+  expect all_hours(tab) == "2,151.8 h" and tab.count(css(".shift")) == 0
   enter(tab, "Share to Tech support", "68")
-  expect tab.texts(css(".overall .shift")) == ["−167.2 h"]
+  expect overall(tab) == ["−167.2 h"]
 }
 
 test "putting back undoes every kind of number, even a dragged one, and keeps a new name" {
@@ -101,7 +102,7 @@ test "with the target on, a what-if gives people too, and the CSV has the baseli
   tab = open_with_target()
   center(tab, "Fault menu")
   enter(tab, "Share to Self-served", "0")
-  expect tab.texts(css(".overall .shift")) == ["+266.3 h", "+7.1 people"]
+  expect overall(tab) == ["+266.3 h", "+7.1 people"]
   expect cards(tab)[..2]
     == ["+187.4 h +5.7 people Tech support 1 step away", "+38.5 h +1.4 people Billing 2 steps away"]
   expect cards(tab).has("+19.2 h ±0 people Engineers 2 steps away")
@@ -112,7 +113,7 @@ test "with the target on, a what-if gives people too, and the CSV has the baseli
 
   tab.click("Edit target…")
   enter(tab, "Hours at the phones, per person per week", "25")
-  expect tab.texts(css(".overall .shift")) == ["+266.3 h", "+10.0 people"]
+  expect overall(tab) == ["+266.3 h", "+10.0 people"]
   tab.click("Put back")
   expect all_needs(tab) == "All teams need 136.0 people."
   expect tab.is_visible("80% within 20 s, in 1 period, at 25 h a week each")
@@ -160,12 +161,12 @@ test "a team that's too large on either side of a what-if has its hours compared
   center(tab, "Sales number")
   enter(tab, "New callers a week", "3000000")
   expect cards(tab)[0].ends_with(" h Too large to staff Sales 1 step away")
-  expect tab.texts(css(".overall .shift"))[1..] == ["A team is too large to staff"]
+  expect overall(tab)[1..] == ["A team is too large to staff"]
 
   tab.click("Keep")
   enter(tab, "New callers a week", "1500")
   expect cards(tab)[0].ends_with(" h Estimate is back Sales 1 step away")
-  expect tab.texts(css(".overall .shift"))[1..] == ["Estimate is back"]
+  expect overall(tab)[1..] == ["Estimate is back"]
   expect csv_lines(tab)[2].ends_with(",Too large to staff")
 }
 
