@@ -17,6 +17,8 @@ pub fn centered(tab: BrowserTab) -> Text { tab.texts(css(".summary h2")).join(""
 
 pub fn figures(tab: BrowserTab) -> List<Text> { tab.texts(css(".summary .figure")) }
 
+pub fn calls_in_all(tab: BrowserTab) -> Text { tab.texts(css(".summary .note"))[1] }
+
 pub fn follow_in(tab: BrowserTab, name: Str) { tab.click(css(".side-incoming strong", text: name)) }
 
 pub fn follow_out(tab: BrowserTab, name: Str) {
@@ -58,6 +60,20 @@ pub fn pinned(tab: BrowserTab) -> List<Text> {
 pub fn remove_route(tab: BrowserTab, to: Str) {
   tab.click("Edit the route to {to}")
   tab.click("Remove route")
+}
+
+pub fn count_field(exit: Size) -> Text { ".counts label:nth-of-type({exit + 1}) input" }
+
+pub fn type_counts(tab: BrowserTab, step: Str, typed: [Str]) {
+  center(tab, step)
+  tab.click("Enter counts…")
+  for exit, text in typed { tab.type(css(count_field(exit)), text) }
+}
+
+pub fn save_counts(tab: BrowserTab, step: Str, typed: [Str]) {
+  type_counts(tab, step, typed)
+  tab.click("Save")
+  expect tab.count(css("dialog")) == 0
 }
 
 pub fn pick_from_plan_menu(tab: BrowserTab, item: Str) {

@@ -1,10 +1,20 @@
-// A team's own service target.
-import test_tabs { BrowserTab, css, role }
+import test_tabs { BrowserTab, css, open_tab, role }
 import ./browsing {
-  center, changes, csv_lines, enter, needs, open_with_target, overall, periods, switch_target,
+  center, changes, csv_lines, enter, figures, needs, open_with_target, overall, periods,
+  switch_target,
 }
 
 with test_tabs
+
+test "a team's handling time changes its hours, and not its callers" {
+  tab = open_tab("/")
+  enter(tab, "Minutes a call", "-4")
+  expect figures(tab) == ["2,951", "161", "348.6", "11.6"]
+  enter(tab, "Minutes a call", "4")
+  expect figures(tab) == ["2,951", "161", "174.3", "5.8"]
+  enter(tab, "People on the team", "5.5")
+  expect tab.is_visible("0.3 people short")
+}
 
 const own_target = "Give it its own service target"
 

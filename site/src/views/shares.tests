@@ -1,7 +1,5 @@
 import test_tabs { BrowserTab, css, open_tab }
-import ./browsing {
-  center, centered, enter, figures, follow_in, pinned, remove_route, routes, shares,
-}
+import ./browsing { center, centered, enter, pinned, remove_route, routes, shares }
 
 with test_tabs
 
@@ -46,23 +44,6 @@ test "a share that isn't a percentage changes nothing" {
   enter(tab, "Share to Tech support", each("101", "-1", "lots", "", "12.34"))
   tab.focus("Share to Hung up")
   expect shares(tab) == "68.0 22.0 7.0 3.0" and tab.is_disabled("Undo")
-}
-
-test "the trail follows a change to one of its shares" {
-  tab = open_tab("/")
-  follow_in(tab, "Tech support")
-  enter(tab, "Share to Billing", "0")
-  expect tab.texts(css(".trail p")) == ["This route carries 0 calls a week."]
-}
-
-test "a team's handling time changes its hours, and not its callers" {
-  tab = open_tab("/")
-  enter(tab, "Minutes a call", "-4")
-  expect figures(tab) == ["2,951", "161", "348.6", "11.6"]
-  enter(tab, "Minutes a call", "4")
-  expect figures(tab) == ["2,951", "161", "174.3", "5.8"]
-  enter(tab, "People on the team", "5.5")
-  expect tab.is_visible("0.3 people short")
 }
 
 test "each share that's typed is its own step to undo" {

@@ -2,7 +2,7 @@ import test_tabs { BrowserTab, css, open_tab }
 import ../rules/examples
 import ../rules/study { Study }
 import ../rules/target { Period, Target }
-import ./browsing { center, centered, enter, figures }
+import ./browsing { calls_in_all, center, centered, enter, figures }
 
 with test_tabs
 
@@ -28,7 +28,7 @@ test "a single call is written in the singular" {
   tab = open_tab("/")
   center(tab, "Sales number")
   enter(tab, "New callers a week", "1")
-  expect tab.texts(css(".summary .note"))[1] == "1 call in all"
+  expect calls_in_all(tab) == "1 call in all"
 }
 
 fn at_billing_with(periods: List<Period>) -> BrowserTab {

@@ -1,5 +1,5 @@
 import test_tabs { css, open_tab }
-import ./browsing { centered, follow_in, follow_out, remove_route }
+import ./browsing { centered, enter, follow_in, follow_out, remove_route }
 
 with test_tabs
 
@@ -36,4 +36,11 @@ test "the trail stays on its route when an earlier one is removed" {
   tab.click("Save")
   remove_route(tab, "Resolved")
   expect tab.texts(css(".stream.on-trail small")) == ["48.8% · Cut off for arrears"]
+}
+
+test "the trail follows a change to one of its shares" {
+  tab = open_tab("/")
+  follow_in(tab, "Tech support")
+  enter(tab, "Share to Billing", "0")
+  expect tab.texts(css(".trail p")) == ["This route carries 0 calls a week."]
 }
