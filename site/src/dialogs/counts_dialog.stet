@@ -11,33 +11,31 @@ pub view EnterCounts(at: Size) {
 
   // The fields hold text, so that one that isn't valid is kept, and isn't taken for an empty one.
   var typed = List<Text>.filled(@flows.size, "")
-  var reason: Text? = none
+  var refusal: Text? = none
 
   live valid: List<Int> = @typed.filter_map(text => parse_count(text).map(count => Int(count)))
-
-  fn refuse(why: Text) {
-    @reason = why
-
-    // The reason is below the routes, which may fill the screen.
-    Window.scroll_into_view("refusal")
-  }
 
   fn save() {
     if @typed.find_where(text => parse_count(text) is none) is some(exit) {
       name = workspace.name_of(@flows[exit].link.route.to)
-      refuse("The count for {name} must be a whole number from 0 to 100,000,000.")
+      @refusal = "The count for {name} must be a whole number from 0 to 100,000,000."
       return
     }
 
-    workspace.enter_counts(at, @valid) catch refusal {
-      refuse(describe(refusal))
+    workspace.enter_counts(at, @valid) catch refused {
+      @refusal = describe(refused)
       return
     }
 
     modal.close()
   }
 
-  <FormDialog title="Counts at {workspace.name_of(at)}" accept="Save" on.accept={save()}>
+  <FormDialog
+    title="Counts at {workspace.name_of(at)}"
+    accept="Save"
+    refusal={@refusal}
+    on.accept={save()}
+  >
     <p class="muted">
       if workspace.plan.steps[at].kind() == :line {
         "Enter the calls that took each route in a week. Their total becomes this line's calls, and any that come back to it aren't counted as new callers. Enter its counts last, since other steps' counts can change its calls."
@@ -57,7 +55,7 @@ pub view EnterCounts(at: Size) {
             inputmode="numeric"
             aria-invalid={parse_count(@typed[exit]) is none}
             value={edit @typed[exit]}
-            on.input={@reason = none}
+            on.input={@refusal = none}
           />
         </label>
       }
@@ -68,9 +66,6 @@ pub view EnterCounts(at: Size) {
         </output>
       </p>
     </div>
-    if @reason is some(why) {
-      <p id="refusal" class="alert danger" role="alert">{why}</p>
-    }
   </FormDialog>
 }
 

@@ -2,22 +2,39 @@
 import widgets/dialog
 import ../marks
 import ../modal
-import ../rules/plan { Kind }
+import ../rules/plan { Kind, max_name_length }
 import ../workspace
 
+const refusal_id = "refusal"
+
 // A click outside doesn't close it, so a stray one can't lose a form that's half filled in.
+// `refusal` is why the form can't be accepted, and isn't shown until the person has tried.
 pub view FormDialog(
   title: Str,
   accept: Str,
   can_accept: Bool = true,
+  refusal: Text? = none,
   on.accept,
   children: view(),
   extra: view(),
 ) {
+  var was_tried = false
+
+  fn submit() {
+    @was_tried = true
+    on.accept()
+
+    // A refusal is below the fields, which may fill the screen.
+    Window.scroll_into_view(refusal_id)
+  }
+
   <dialog.AlertDialog aria-label={title} on.close={modal.close()}>
     <h2>{title}</h2>
-    <form on.submit={on.accept()}>
+    <form on.submit={submit()}>
       children()
+      if @was_tried {
+        <RefusalAlert id={refusal_id} reason={refusal}/>
+      }
       <footer>
         <button class="primary" disabled={not can_accept}>{accept}</button>
         <button type="button" on.click={modal.close()}>"Cancel"</button>
@@ -25,6 +42,19 @@ pub view FormDialog(
       </footer>
     </form>
   </dialog.AlertDialog>
+}
+
+pub view RefusalAlert(reason: Text?, is_warning: Bool = false, ...p) {
+  if reason is some(why) {
+    <p class="alert" class.warning={is_warning} class.danger={not is_warning} role="alert" ...>
+      {why}
+    </p>
+  }
+}
+
+// Read what's typed here with `parse_name`.
+pub view NameInput(edit typed: Text, ...input) {
+  <input required maxlength={max_name_length} value={edit @typed} .../>
 }
 
 // `blank` is what the choice of no step is called.

@@ -1,20 +1,19 @@
 // The dialogs that are about the plan as a whole.
-import unicode
 import uploads
 import widgets/dialog
 import ../modal
 import ../plan_files
 import ../rules/desk { is_edited }
 import ../rules/examples
-import ../rules/plan { Name, WeeklyHours }
+import ../rules/plan { WeeklyHours, parse_name }
 import ../rules/study { Study }
 import ../workspace
-import ./parts { FormDialog }
+import ./parts { FormDialog, NameInput, RefusalAlert }
 
 pub view PlanSettings() {
   var typed_title: Text = workspace.plan.title
   var hours: WeeklyHours? = workspace.plan.hours_per_person
-  live title = Name.of(unicode.trim(@typed_title))
+  live title = parse_name(@typed_title)
 
   fn save() {
     workspace.make_change(:describe_plan(@title else return, @hours else return))
@@ -27,7 +26,7 @@ pub view PlanSettings() {
     can_accept={@title is not none}
     on.accept={save()}
   >
-    <label>"Title" <input required maxlength="60" value={edit @typed_title}/></label>
+    <label>"Title" <NameInput typed={edit @typed_title}/></label>
     <label>
       "Hours on calls, per person per week"
       <input required inputmode="decimal" value={edit @hours}/>
@@ -105,7 +104,7 @@ pub view OpenPlan() {
           "Choose a file"
         </uploads.FileButton>
       </uploads.DropZone>
-      if @refusal is some(reason) { <p class="alert danger" role="alert">{reason}</p> }
+      <RefusalAlert reason={@refusal}/>
       <div class="row"><button class="end" on.click={modal.close()}>"Cancel"</button></div>
     </div>
   </dialog.Dialog>

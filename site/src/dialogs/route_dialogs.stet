@@ -4,7 +4,7 @@ import ../modal
 import ../rules/split { Route }
 import ../rules/study { Change }
 import ../workspace
-import ./parts { FormDialog, StepSelect }
+import ./parts { FormDialog, RefusalAlert, StepSelect }
 
 pub view NewRoute(at: Size) {
   fn add(route: Route) {
@@ -15,7 +15,7 @@ pub view NewRoute(at: Size) {
 }
 
 pub view EditRoute(at: Size, exit: Size) {
-  var is_refused = false
+  var refusal: Text? = none
   live links = workspace.plan.links_from(at)
 
   fn remove() {
@@ -23,7 +23,7 @@ pub view EditRoute(at: Size, exit: Size) {
     if workspace.study.allows(removal) {
       workspace.make_change(removal)
     } else {
-      @is_refused = true
+      @refusal = "Removing this route would change the baseline of your what-if. Keep the what-if or put it back first."
     }
   }
 
@@ -36,11 +36,7 @@ pub view EditRoute(at: Size, exit: Size) {
     if @links.size > 1 {
       <button type="button" class="danger end" on.click={remove()}>"Remove route"</button>
     }
-    if @is_refused {
-      <p class="alert warning" role="alert">
-        "Removing this route would change the baseline of your what-if. Keep the what-if or put it back first."
-      </p>
-    }
+    <RefusalAlert reason={@refusal} is_warning/>
   </RouteForm>
 }
 

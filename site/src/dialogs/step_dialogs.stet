@@ -2,10 +2,10 @@
 import unicode
 import ../marks
 import ../modal
-import ../rules/plan { Callers, Kind, Minutes, Name, People, Role, Step, Team }
+import ../rules/plan { Callers, Kind, Minutes, Name, People, Role, Step, Team, parse_name }
 import ../rules/split { Route, Split }
 import ../workspace
-import ./parts { FormDialog, StepSelect }
+import ./parts { FormDialog, NameInput, StepSelect }
 
 pub view NewStep() {
   var kind = Kind.team
@@ -128,7 +128,7 @@ view RemoveStep(at: Size) {
 }
 
 view NameField(edit name: Text, own: Size? = none) {
-  <label>"Name" <input autofocus required maxlength="60" value={edit @name}/></label>
+  <label>"Name" <NameInput autofocus typed={edit @name}/></label>
   if is_taken(@name, own) {
     <small class="danger" role="alert">"Another step has that name."</small>
   }
@@ -136,7 +136,7 @@ view NameField(edit name: Text, own: Size? = none) {
 
 // `own` is the step that's being renamed, which may keep its name.
 fn free_name(typed: Str, own: Size? = none) -> Name? {
-  if is_taken(typed, own) { none } else { Name.of(unicode.trim(typed)) }
+  if is_taken(typed, own) { none } else { parse_name(typed) }
 }
 
 fn is_taken(typed: Str, own: Size?) -> Bool {

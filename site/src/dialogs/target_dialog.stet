@@ -1,23 +1,21 @@
 // The numbers of the plan's service target, and its periods.
 import icons { Icon }
-import unicode
 import ../modal
-import ../rules/plan { Name, WeeklyHours }
-import ../rules/split { whole }
+import ../rules/plan { WeeklyHours, parse_name }
+import ../rules/split { Percent, Tenths, whole }
 import ../rules/target {
   Fault, Goal, GoalPercent, GoalSeconds, Period, PeriodHours, Periods, Target, faults_of,
   max_periods,
 }
-import ../views/shares { Percent, Tenths }
 import ../wording
 import ../workspace
-import ./parts { FormDialog }
+import ./parts { FormDialog, NameInput }
 
 // A period as it's being typed.
 data Entry { key id: Int, name: Text = "", hours: PeriodHours? = none, percent: Percent? = none }
 
 fn Entry.period(self) -> Period? {
-  Period { name: try Name.of(unicode.trim(@name)), hours: try @hours, share: (try @percent).units }
+  Period { name: try parse_name(@name), hours: try @hours, share: (try @percent).units }
 }
 
 pub view EditTarget() {
@@ -27,17 +25,17 @@ pub view EditTarget() {
   var seconds: GoalSeconds? = @current.goal.seconds
   var hours: WeeklyHours? = @current.hours_at_phones
   var entries = entries_of(@current.periods)
-  var is_refused = false
 
   live periods = @entries.filter_map(entry => entry.period())
+  live faults = faults_of(@periods)
 
   // A number that isn't valid is refused by its own field.
-  live reasons: List<Text> = if @periods.size == @entries.size {
-    faults_of(@periods).map(describe)
-  } else if @entries.any(entry => Name.of(unicode.trim(entry.name)) is none) {
-    ["Give each period a name."]
+  live refusal: Text? = if @entries.any(entry => parse_name(entry.name) is none) {
+    "Give each period a name."
+  } else if @periods.size == @entries.size and not @faults.is_empty() {
+    @faults.map(describe).join(" ")
   } else {
-    []
+    none
   }
 
   fn edited() -> Target? {
@@ -51,15 +49,7 @@ pub view EditTarget() {
   }
 
   fn save() {
-    target = edited() else {
-      @is_refused = true
-
-      // The reason is below the periods, which may fill the screen.
-      Window.scroll_into_view("refusal")
-      return
-    }
-
-    workspace.make_change(:set_target(target))
+    workspace.make_change(:set_target(edited() else return))
     modal.close()
   }
 
@@ -74,7 +64,7 @@ pub view EditTarget() {
     Window.focus("add-period")
   }
 
-  <FormDialog title="Service target" accept="Save" on.accept={save()}>
+  <FormDialog title="Service target" accept="Save" refusal={@refusal} on.accept={save()}>
     <div class="pair">
       <label>"Percent of calls" <input required inputmode="decimal" value={edit @percent}/></label>
       <label>"Within seconds" <input required inputmode="decimal" value={edit @seconds}/></label>
@@ -87,12 +77,10 @@ pub view EditTarget() {
     <div class="entries" role="group" aria-label="Periods">
       <span>"Period"</span><span>"Hours"</span><span>"% of calls"</span><span></span>
       for i, entry in @entries {
-        <input
+        <NameInput
           id="period-{entry.id}"
           aria-label="Name of period {i + 1}"
-          required
-          maxlength="60"
-          value={edit @entries[i].name}
+          typed={edit @entries[i].name}
         />
         <input
           aria-label="Hours of period {i + 1}"
@@ -126,9 +114,6 @@ pub view EditTarget() {
         if @entries.size >= max_periods { "Full at {max_periods}" } else { "Add a period" }
       </button>
     </div>
-    if @is_refused and not @reasons.is_empty() {
-      <p id="refusal" class="alert danger" role="alert">{@reasons.join(" ")}</p>
-    }
   </FormDialog>
 }
 

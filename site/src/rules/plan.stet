@@ -1,5 +1,6 @@
 // A phone system: its steps, and the routes that calls take between them.
 import json { Json }
+import unicode
 import ./split { Route, Split, whole }
 import ./target { Goal, Target }
 
@@ -12,6 +13,11 @@ pub type Callers = Int where 0 <= it <= 100_000_000, "Enter a whole number from 
 pub type Minutes = F64 where 0.0 <= it <= 1440.0, "Enter from 0 to 1,440 minutes."
 pub type People = F64 where 0.0 <= it <= 100_000.0, "Enter from 0 to 100,000 people."
 pub type WeeklyHours = F64 where 1.0 <= it <= 168.0, "Enter from 1 to 168 hours."
+
+// This is Name's limit, for the fields that take one.
+pub const max_name_length = 60
+
+pub fn parse_name(typed: Str) -> Name? { Name.of(unicode.trim(typed)) }
 
 // `minutes` is how long the team takes to handle a call, and `staff` is how many people it has.
 // If it has a `goal`, that takes the place of the one in the plan's target.

@@ -19,3 +19,9 @@ test "a removed step's calls go to its heir, and the other routes keep their ste
   described = plan.links().map(link => "{link.share} {plan.steps[link.route.to].name}")
   expect described == ["1000 Menu", "600 Billing", "300 Billing", "100 Menu", "1000 Done"]
 }
+
+test "a name is trimmed, and has the same limit as its fields" {
+  longest = "é".repeat(max_name_length)
+  expect parse_name("\u{a0}{longest} ") == longest
+  expect parse_name("{longest}é") is none and parse_name(" ") is none
+}

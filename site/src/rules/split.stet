@@ -6,6 +6,10 @@ import json { Json }
 pub const whole = 1000
 pub type Share = Int where 0 <= it <= whole
 
+// A share as it's typed. Its `units` are the Share.
+pub type Tenths = Decimal(1)
+pub type Percent = Tenths where 0 <= it <= 100, "Enter from 0 to 100, with one decimal at most."
+
 // One way out of a step. `to` is a position in the plan's steps. An overflow takes calls out of a
 // team's queue before anyone answers them, so it costs that team no time.
 pub data Route { to: Size, label: Text = "", is_overflow: Bool = false }

@@ -2,7 +2,7 @@
 import icons { Icon }
 import ../marks
 import ../modal
-import ../rules/split { Share, Split }
+import ../rules/split { Percent, Share, Split, Tenths }
 import ../rules/streams { Stream }
 import ../rules/study { Change }
 import ../rules/tuning
@@ -10,9 +10,6 @@ import ../saving
 import ../typed_numbers { ToggleButton }
 import ../wording
 import ../workspace
-
-pub type Tenths = Decimal(1)
-pub type Percent = Tenths where 0 <= it <= 100, "Enter from 0 to 100, with one decimal at most."
 
 // How things stood when a slider was first moved. Each move starts again from here, so the other
 // shares keep their proportions even if it's dragged to 100% and back.
