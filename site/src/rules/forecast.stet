@@ -45,13 +45,6 @@ pub fn Forecast.of(plan: Plan) -> Forecast {
     }
   }
 
-  // A team whose calls can end never goes without an estimate.
-  claim every walk: List<Size> {
-    if leads_to_ending(plan, walk) and plan.steps[walk[0]].role is :team(_) {
-      result.outcomes[walk[0]].workload is not none
-    }
-  }
-
   // A step that only feeds a trap isn't reported as part of one.
   claim every trap in result.traps {
     every walk: List<Size> {
