@@ -14,7 +14,7 @@ fn in_fields(tab: BrowserTab) -> List<Text> {
 
 fn total(tab: BrowserTab) -> Text { tab.texts(css(".counts output")).join("") }
 
-fn shift_of(tab: BrowserTab, team: Str) -> Text? {
+fn delta_of(tab: BrowserTab, team: Str) -> Text? {
   at = try tab.texts(css(".ripples strong")).find_where(name => name == team)
   tab.texts(css(".ripples .shift"))[at]
 }
@@ -28,7 +28,7 @@ test "a team's counts set its shares, overflows too, and one Undo takes them bac
   tab.click("Save")
   expect shares(tab) == "65.0 15.0 5.0 10.0 5.0"
   expect calls_in_all(tab) == "3,146 calls in all" and figures(tab)[2] == "356.6"
-  expect overall(tab) == ["+75.6 h"] and shift_of(tab, "Complaints") == "+67.6 h"
+  expect overall(tab) == ["+75.6 h"] and delta_of(tab, "Complaints") == "+67.6 h"
 
   tab.click("Undo")
   expect shares(tab) == "70.0 8.0 6.0 10.0 6.0" and not tab.is_visible("Put back")
@@ -44,7 +44,7 @@ test "a menu's shares outlast a reload, and its counts don't" {
   for _ in 0..2 {
     center(tab, "Fault menu")
     expect shares(tab) == "70.4 19.9 6.8 2.9"
-    expect overall(tab) == ["+28.4 h"] and shift_of(tab, "Tech support") == "+21.5 h"
+    expect overall(tab) == ["+28.4 h"] and delta_of(tab, "Tech support") == "+21.5 h"
     tab.click("Enter counts…")
     expect in_fields(tab) == ["", "", "", ""] and total(tab) == "0"
     tab.reload()
@@ -70,7 +70,7 @@ test "an empty field counts as 0, and its route stays" {
   tab = open_tab("/")
   save_counts(tab, "Complaints", ["270", "", "30"])
   expect shares(tab) == "90.0 0.0 10.0" and tab.value("Share to Billing") == "0.0"
-  expect shift_of(tab, "Billing") == "−6.6 h"
+  expect delta_of(tab, "Billing") == "−6.6 h"
 }
 
 test "counts that give the same shares start no what-if, and still release the pins" {
@@ -86,7 +86,7 @@ test "a line's count is its calls, and can be put back" {
   tab = open_tab("/")
   save_counts(tab, "Sales number", ["1800"])
   expect calls_in_all(tab) == "1,800 calls in all"
-  expect overall(tab) == ["+41.3 h"] and shift_of(tab, "Sales") == "+30.9 h"
+  expect overall(tab) == ["+41.3 h"] and delta_of(tab, "Sales") == "+30.9 h"
   tab.click("Put back")
   expect calls_in_all(tab) == "1,500 calls in all"
 }

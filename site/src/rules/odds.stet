@@ -7,7 +7,7 @@
 import ./plan { Plan, Step }
 import ./split { whole }
 
-// The chances that a call will and won't ever reach the goal.
+// The chances that a call will and won't ever reach the destination.
 pub type Odds { pub readonly hit: F64 = 0.0, pub readonly miss: F64 = 0.0 }
   claim not @hit < 0.0 and not @miss < 0.0
 
@@ -28,22 +28,29 @@ type Row { next: List<F64> = [], settled: Odds = Odds {} }
 const certain_hit = Row { settled: Odds { hit: 1.0 } }
 const certain_miss = Row { settled: Odds { miss: 1.0 } }
 
-pub fn of_reaching(plan: Plan, goal: Size) -> List<Odds> { solve(rows_toward(plan, goal)) }
+pub fn of_reaching(plan: Plan, destination: Size) -> List<Odds> {
+  solve(rows_toward(plan, destination))
+}
 
 // The same, except that a call which gets to one of the `rivals` first has missed.
-pub fn of_reaching_before(plan: Plan, goal: Size, rivals: [Size]) -> List<Odds> {
-  var rows = rows_toward(plan, goal)
+pub fn of_reaching_before(plan: Plan, destination: Size, rivals: [Size]) -> List<Odds> {
+  var rows = rows_toward(plan, destination)
   for rival in rivals {
-    if rival != goal { rows[rival] = certain_miss }
+    if rival != destination { rows[rival] = certain_miss }
   }
 
   solve(rows)
 }
 
-// A call is followed only until it first reaches the goal, so it can't be counted there twice.
-fn rows_toward(plan: Plan, goal: Size) -> List<Row> {
+// A call is followed only until it first reaches the destination, so it can't be counted there
+// twice.
+fn rows_toward(plan: Plan, destination: Size) -> List<Row> {
   count = plan.steps.size
-  List.filled_by(count, at => if at == goal { certain_hit } else { row_of(plan.steps[at], count) })
+  List.filled_by(count, at => if at == destination {
+    certain_hit
+  } else {
+    row_of(plan.steps[at], count)
+  })
 }
 
 fn row_of(step: Step, count: Size) -> Row {

@@ -4,16 +4,16 @@ import ./forecast { Forecast }
 import ./rota { goal_of }
 import ./study { Study }
 
-// A change in hours or in people. An estimate that's lost or is back, as when a team goes into a
-// trap or comes out of one, has nothing to be compared with.
-pub type Shift = by(F64) | lost | back
+// A gain or a loss of hours or of people. An estimate that's lost or is back, as when a team goes
+// into a trap or comes out of one, has nothing to be compared with.
+pub type Delta = by(F64) | lost | back
 
 // `distance` is the fewest routes from a change that could have moved the team's hours or people.
 // People are compared only while the target is on.
-pub data Ripple { key team: Size, hours: Shift?, people: Shift? = none, distance: Int }
+pub data Ripple { key team: Size, hours: Delta?, people: Delta? = none, distance: Int }
 
 // Returns none if the two are the same, apart from errors in rounding.
-pub fn shift_between(before: F64?, after: F64?) -> Shift? {
+pub fn delta_between(before: F64?, after: F64?) -> Delta? {
   match (before, after) {
     (none, none) => none
     (none, some(_)) => :back
@@ -31,9 +31,9 @@ pub fn find(study: Study, before: Forecast, after: Forecast) -> List<Ripple> {
 
   var ripples = List<Ripple>()
   for team in plan.positions_of(:team) {
-    hours = shift_between(before.hours_at(team), after.hours_at(team))
+    hours = delta_between(before.hours_at(team), after.hours_at(team))
     people = if plan.target.is_on {
-      shift_between(before.people_at(team), after.people_at(team))
+      delta_between(before.people_at(team), after.people_at(team))
     } else {
       none
     }

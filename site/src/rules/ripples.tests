@@ -77,18 +77,18 @@ fn exact_hours(plan: Plan) -> List<F64?> {
   List.filled_by(calls.size, at => model.hours(at, calls[at]))
 }
 
-fn expect_shift(shift: Shift?, before: F64?, after: F64?) {
-  match (before, after, shift) {
-    (none, none, _) => expect shift is none
-    (none, some(_), _) => expect shift == Shift.back
-    (some(_), none, _) => expect shift == Shift.lost
+fn expect_delta(delta: Delta?, before: F64?, after: F64?) {
+  match (before, after, delta) {
+    (none, none, _) => expect delta is none
+    (none, some(_), _) => expect delta == Delta.back
+    (some(_), none, _) => expect delta == Delta.lost
     (some(was), some(now), some(:by(more))) => {
       expect now != was and (more > 0.0) == (now > was)
       expect (more - (now - was)).abs() <= 1e-12 * max(was, now)
     }
 
     // Up to a billionth of a team's hours is taken for an error in rounding.
-    (some(was), some(now), _) => expect shift is none and (now - was).abs() <= 1.001e-9 * was
+    (some(was), some(now), _) => expect delta is none and (now - was).abs() <= 1.001e-9 * was
   }
 }
 
@@ -105,7 +105,9 @@ fn numbers_felt(plan: Plan, from: Size, at: Size) -> (List<Int>?, Int, F64, Goal
   (step.exits?.shares, step.new_callers(), minutes, goal)
 }
 
-test "each shift has the size and distance of the exact model, with the nearest first" (seed: u64) {
+test "each gain or loss has the size and distance of the exact model, with the nearest first" (
+  seed: u64,
+) {
   (study, changed) = random_what_if(seed)
   found = ripples_of(study)
   (before, after) = (exact_hours(study.baseline), exact_hours(study.plan))
@@ -119,11 +121,11 @@ test "each shift has the size and distance of the exact model, with the nearest 
     distance = exact_model.distances([study.baseline, study.plan], causes)[at]
     listed = found.filter(ripple => ripple.team == at)
     expect listed.size <= 1 and listed.all(ripple => ripple.distance == distance)
-    expect_shift(listed.first()?.hours, before[at], after[at])
+    expect_delta(listed.first()?.hours, before[at], after[at])
 
     // forecast.tests compares these people with the models.
     if study.plan.target.is_on {
-      expect_shift(listed.first()?.people, was.people_at(at), now.people_at(at))
+      expect_delta(listed.first()?.people, was.people_at(at), now.people_at(at))
     } else {
       expect listed.first()?.people is none
     }

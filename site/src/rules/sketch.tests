@@ -42,8 +42,14 @@ pub fn is_close(figure: F64?, expected: F64) -> Bool {
 
 // Where the exits of a menu and two teams lead, for a test to generate. With so few steps, loops
 // and traps come up often.
-pub type Target = Size where it < 6
-pub data Wiring { menu: [Target; 2], sales: [Target; 2], billing: [Target; 2], direct: Target }
+pub type Position = Size where it < 6
+
+pub data Wiring {
+  menu: [Position; 2],
+  sales: [Position; 2],
+  billing: [Position; 2],
+  direct: Position,
+}
 
 pub fn wired_plan(wiring: Wiring) -> Plan {
   plan_of([

@@ -17,7 +17,8 @@ pub fn at_step(plan: Plan, at: Size) -> Traffic {
   Traffic { callers, repeats: callers * repeats_per_caller(plan, at, reaching) }
 }
 
-// How many of the plan's callers get to a goal, given the odds of reaching it from each step.
+// How many of the plan's callers get to a destination, given the odds of reaching it from each
+// step.
 pub fn count_callers(plan: Plan, reaching: [Odds]) -> F64 {
   expected_hits(plan.steps.map(step => Int(step.new_callers())), reaching)
 }

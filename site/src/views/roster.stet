@@ -7,7 +7,7 @@ import ../lens
 import ../wording
 import ../workspace
 import ./kind_icon { KindIcon }
-import ./what_if { ShiftBadge }
+import ./what_if { DeltaBadge }
 
 pub view Roster(...nav) {
   live total = workspace.forecast.total_hours(workspace.plan)
@@ -68,8 +68,8 @@ view StepRow(at: Size, step: Step) {
 }
 
 view TeamRow(at: Size, name: Str, team: Team) {
-  live shift =
-    ripples.shift_between(workspace.baseline_forecast.hours_at(at), workspace.forecast.hours_at(at))
+  live delta =
+    ripples.delta_between(workspace.baseline_forecast.hours_at(at), workspace.forecast.hours_at(at))
 
   <Pick at={at} class="team-row">
     <span class="name clipped"><bdi>{name}</bdi></span>
@@ -87,7 +87,7 @@ view TeamRow(at: Size, name: Str, team: Team) {
         <small class="need">"No estimate"</small>
       }
     }
-    if @shift is some(shift) { <span class="moved"><ShiftBadge shift={shift}/></span> }
+    if @delta is some(delta) { <span class="moved"><DeltaBadge delta={delta}/></span> }
     if workspace.plan.target.is_on and team.goal is some(own) {
       <small class="own-goal muted">"Its own target: {wording.goal(own)}"</small>
     }

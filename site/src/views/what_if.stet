@@ -2,7 +2,7 @@
 import icons { Icon }
 import ../rules/forecast { Estimate }
 import ../rules/plan { Role }
-import ../rules/ripples { Shift }
+import ../rules/ripples { Delta }
 import ../rules/study { Study }
 import ../typed_numbers { StepButton }
 import ../wording
@@ -13,8 +13,8 @@ pub view WhatIf() {
   live affected = ripples.find(@study, workspace.baseline_forecast, workspace.forecast)
   live baseline_total = workspace.baseline_forecast.total_estimate(@study.baseline)
   live total = workspace.forecast.total_estimate(@study.plan)
-  live overall = ripples.shift_between(@baseline_total.hours(), @total.hours())
-  live overall_people = ripples.shift_between(@baseline_total.people(), @total.people())
+  live overall = ripples.delta_between(@baseline_total.hours(), @total.hours())
+  live overall_people = ripples.delta_between(@baseline_total.people(), @total.people())
   live has_target = @study.plan.target.is_on
 
   <section aria-label="What if">
@@ -24,7 +24,7 @@ pub view WhatIf() {
           or (@has_target and @total is :staffed(_, _) and not @affected.is_empty()) {
         <p class="overall">
           <span class="wide-only">"All teams "</span>
-          <Shifts whose={:all_teams} hours={@overall} people={@overall_people} now={@total}/>
+          <Deltas whose={:all_teams} hours={@overall} people={@overall_people} now={@total}/>
         </p>
       }
       <button
@@ -57,7 +57,7 @@ pub view WhatIf() {
     <div class="ripples">
       for ripple in @affected {
         <StepButton class="plain" at={ripple.team}>
-          <Shifts
+          <Deltas
             whose={:one_team}
             hours={ripple.hours}
             people={ripple.people}
@@ -88,9 +88,9 @@ table Whose | too_large: Str {
 }
 
 // `now` is the estimate with the what-if's numbers.
-view Shifts(whose: Whose, hours: Shift?, people: Shift?, now: Estimate) {
-  if hours is some(shift) {
-    <ShiftBadge shift={shift}/>
+view Deltas(whose: Whose, hours: Delta?, people: Delta?, now: Estimate) {
+  if hours is some(delta) {
+    <DeltaBadge delta={delta}/>
   } else {
     <span class="shift badge">"±0 h"</span>
   }
@@ -101,16 +101,16 @@ view Shifts(whose: Whose, hours: Shift?, people: Shift?, now: Estimate) {
   match now {
     :in_trap => {}
     :too_large(_) => <span class="shift badge danger">{whose.too_large}</span>
-    :staffed(_, _) => if people is some(shift) {
-      if hours is not some(:back) { <ShiftBadge shift={shift} unit="people"/> }
+    :staffed(_, _) => if people is some(delta) {
+      if hours is not some(:back) { <DeltaBadge delta={delta} unit="people"/> }
     } else {
       <span class="shift badge">"±0 people"</span>
     }
   }
 }
 
-pub view ShiftBadge(shift: Shift, unit: Str = "h") {
-  match shift {
+pub view DeltaBadge(delta: Delta, unit: Str = "h") {
+  match delta {
     :by(more) if more > 0.0 => <span class="shift badge warning">
       "+{wording.tenths(more)} {unit}"
     </span>
