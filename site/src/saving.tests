@@ -1,5 +1,8 @@
 import json
 import test_tabs { BrowserTab, css, open_tab, wait }
+import ./rules/plan { Step }
+import ./rules/sketch { ending, line, plan_of }
+import ./rules/study { Study }
 import ./views/browsing { centered, enter, figures, overall, team_hours }
 import ./rules/examples
 
@@ -150,4 +153,23 @@ test "one Enter in a tab that slept isn't dropped once and then made on the newe
   enter(tab, "Share to Resolved", "50")
   expect tab.stored(:local, "study") == newer and tab.has_text(css(".alert"), "another tab")
   expect tab.value("Share to Resolved") == "70.0" and browsing.pinned(tab) == []
+}
+
+test "a click that wakes a tab opens no form for a step or a route that the newer plan lacks" {
+  // Billing is the sixth step, and this route is its fifth.
+  (button, steps): (Str, List<Step>) = each(
+    ("Rename or remove", [ending()]),
+    ("Enter counts…", [ending()]),
+    ("Add a route", [ending()]),
+    ("Add a route", List.filled(6, ending())),
+    ("Edit the route to Hung up", [ending()]),
+    ("Edit the route to Hung up", List.filled(6, line(1, 0))),
+  )
+  tab = open_tab("/")
+  newer = json.encode(Study(plan_of(steps)))
+  tab.store(:local, "study", newer, is_heard: false)
+  tab.type("Minutes a call", "9")
+  tab.click(button)
+  expect tab.count(css("dialog")) == 0 and tab.has_text(css(".alert"), "changed in another tab")
+  expect tab.stored(:local, "study") == newer
 }
