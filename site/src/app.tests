@@ -4,9 +4,31 @@ import ./rules/plan { Step, max_steps }
 import ./rules/sketch { ending, line, plan_of, team }
 import ./rules/study { Study }
 import ./rules/target { Period, Target }
-import ./views/browsing { all_hours, enter, follow_in }
+import ./views/browsing { all_hours, center, centered, enter, figures, follow_in, overall, shares }
 
 with test_tabs
+
+test "the example in README.md runs as shown" {
+  tab = open_tab("/")
+  center(tab, "Billing")
+  expect figures(tab) == ["2,951", "161", "348.6", "11.6"] and tab.is_visible("Needs 11.6, has 9")
+  expect tab.has_text(css(".headline"), "794 chose this team")
+
+  for name in ["Tech support", "Fault menu"] { follow_in(tab, name) }
+
+  expect tab.texts(css(".trail .stop")) == ["Fault menu", "Tech support", "Billing"]
+  expect tab.has_text(css(".trail p"), "This route carries 908 calls a week.")
+  expect centered(tab) == "Fault menu" and tab.value("Share to Tech support") == "68.0"
+
+  enter(tab, "Share to Tech support", "84")
+  expect shares(tab) == "84 11.0 3.5 1.5" and overall(tab) == ["+167.2 h"]
+  cards = tab.texts(css(".ripples button"))
+  expect cards[..2] == ["+134.6 h Tech support 1 step away", "+22.3 h Billing 2 steps away"]
+  expect cards.last() == "+4.4 h Complaints 3 steps away"
+
+  tab.click("Put back")
+  expect all_hours(tab) == "1,984.6 h"
+}
 
 test "every view fits a phone, a tablet and a laptop" {
   set_time_limit(120s)
@@ -85,7 +107,7 @@ test "the largest plan is worked out, and takes no more steps" {
 test "the largest plan takes the largest count" {
   set_time_limit(120s)
   tab = browsing.open_saved(largest_study())
-  browsing.center(tab, "Line")
+  center(tab, "Line")
   tab.click("Enter counts…")
   tab.type(css(".counts input"), "100,000,000")
   tab.click("Save")
